@@ -1,0 +1,19 @@
+# Notes
+
+## Open questions
+- **What is "the supplied order" if the partner list mixes its categories?** No wheel with unbroken
+  categories can follow such a list, and the list as written may score better than all of them, so
+  the spec's two promises can't both hold. Unbroken categories win: the supplied order takes the
+  categories as they first appear, and each one's partners as they're listed.
+- **Is the supplied order scored before or after folding?** After, so that both scores are of the
+  same ribbons. A folded arc stands where the first of its partners was listed.
+
+## Rules that must always hold
+1. Each partner's arc is exactly divided among its incoming and outgoing points, with no gap and no
+   overlap, and a point is equally wide everywhere on the wheel.
+2. Only small partners are folded together, and only with others of their own category.
+3. No points are lost, invented or sent the wrong way between the input and the ribbons.
+4. Every partner is on the wheel once, and every category is one unbroken stretch of it.
+5. The final order never scores worse than the supplied one.
+6. Ribbons cross in the picture only where the score counts a crossing.
+7. No name is printed over another name or over the wheel.
