@@ -1,0 +1,115 @@
+// What the analyst supplies: the partners, their categories, and the points that move between them.
+import csv
+import unicode
+
+// With no more points than this in all, the wheel's length fits an Int and any score fits an i128.
+pub const max_points = 1_000_000_000_000_000_000
+
+pub type Points = Int where 0 <= it <= max_points
+
+// `category` is an index into the ledger's categories.
+pub data Partner { name: Text, category: Size }
+
+// In a ledger, `from` and `to` are indexes of partners. On a wheel, they're indexes of arcs.
+pub data Flow { from: Size, to: Size, points: Points }
+
+// Categories are in the order in which they first appear, and partners in the order of their list.
+pub data Ledger { categories: List<Text>, partners: List<Partner>, flows: List<Flow> }
+
+pub type Source = partners | flows
+pub data InputError { source: Source, message: Text }
+
+// The cells are trimmed, and in the order in which their columns were asked for.
+data Row { line: Size, cells: List<Text> }
+
+fn Source.error_at(self, line: Int, problem: Str) -> InputError {
+  InputError { source: self, message: "line {line}: {problem}" }
+}
+
+fn each_row(source: Source, text: Str, columns: [Str], visit: fn(Row) fails InputError) {
+  {
+    var reader = csv.named_reader(text, csv.guess_separator(text))
+    reader.rename_columns(name => unicode.name_key(name))
+    var indexes = List<Int>()
+    for column in columns {
+      index = reader.names.find_where(name => name == column)
+        else fail InputError { source, message: "the header has no \"{column}\" column" }
+      indexes.push(index)
+    }
+
+    while reader.next() {
+      // Spreadsheets write a blank row as a row of empty cells.
+      if reader.row.all(cell => unicode.trim(cell).is_empty()) { continue }
+      var cells = List<Text>()
+      for index in indexes {
+        cell = unicode.trim(reader.row[index])
+        if cell.is_empty() {
+          fail source.error_at(reader.line, "the \"{reader.names[index]}\" cell is empty")
+        }
+
+        cells.push(cell)
+      }
+
+      visit(Row { line: reader.line, cells })
+    }
+  } catch csv.ParseError(e) {
+    fail source.error_at(e.line, "{e.kind.message()}")
+  }
+}
+
+// Returns a ledger that has no flows yet.
+fn read_partners(text: Str) -> Ledger {
+  var categories = List<Text>(), partners = List<Partner>()
+  var category_indexes = Map<Text, Size>(), seen = Set<Text>()
+  each_row(:partners, text, ["partner", "category"], row => {
+    name = row.cells[0]
+    if not seen.add(unicode.name_key(name)) {
+      fail Source.partners.error_at(row.line, "\"{name}\" is listed twice")
+    }
+
+    category = category_indexes.get_or_insert(unicode.name_key(row.cells[1]), categories.size)
+    if category == categories.size { categories.push(row.cells[1]) }
+    partners.push(Partner { name, category })
+  })
+
+  Ledger { categories, partners, flows: [] }
+}
+
+fn find_partner(indexes: Map<Text, Size>, name: Str, line: Int) -> Size {
+  indexes.get(unicode.name_key(name))
+    else fail Source.flows.error_at(line, "\"{name}\" isn't in the list of partners")
+}
+
+fn read_flows(text: Str, partners: [Partner]) -> List<Flow> {
+  var indexes = Map<Text, Size>()
+  for index, partner in partners { indexes[unicode.name_key(partner.name)] = index }
+
+  var flows = List<Flow>(), total = 0
+  each_row(:flows, text, ["from", "to", "points"], row => {
+    from = find_partner(indexes, row.cells[0], row.line)
+    to = find_partner(indexes, row.cells[1], row.line)
+    digits = row.cells[2]
+    if not digits.bytes.all(byte => byte.is_digit()) {
+      fail Source.flows.error_at(row.line, "points must be digits only, not \"{digits}\"")
+    }
+
+    if digits.to_int() is some(points) and points <= max_points - total {
+      total += points
+      flows.push(Flow { from, to, points })
+    } else {
+      fail Source.flows.error_at(row.line, "the points add up to more than 10^18")
+    }
+  })
+
+  if total == 0 {
+    fail InputError { source: :flows, message: "no points move between partners" }
+  }
+
+  flows
+}
+
+pub fn parse(partners_csv: Str, flows_csv: Str) -> Ledger {
+  var ledger = read_partners(partners_csv)
+  ledger.flows = read_flows(flows_csv, ledger.partners)
+  ledger
+}

@@ -1,0 +1,55 @@
+const two_partners = "partner,category\nSky,Airlines\nInn,Hotels\n"
+
+fn problem(partners_csv: Str, flows_csv: Str) -> Text {
+  _ = parse(partners_csv, flows_csv) catch e { return "{e.source}: {e.message}" }
+  "accepted"
+}
+
+fn flow_problem(rows: Str) -> Text { problem(two_partners, "from,to,points\n{rows}") }
+
+test "reads partners, categories and flows" {
+  ledger = parse("{two_partners}Jet,Airlines\n", "from,to,points\nJet,Inn,5\nInn,Inn,0\n")
+  expect ledger.categories == ["Airlines", "Hotels"]
+  expect ledger.partners.map(p => "{p.name} {p.category}") == ["Sky 0", "Inn 1", "Jet 0"]
+  expect ledger.flows == [Flow { from: 2, to: 1, points: 5 }, Flow { from: 1, to: 1, points: 0 }]
+}
+
+test "reads what a spreadsheet exports" {
+  ledger = parse(
+    "\u{feff}Category;Note; Partner\r\nShops;x;Café\r\n;;\r\n SHOPS ;;\"Nuts; Bolts\"\r\n",
+    "Points,To,From\n 7 , CAFÉ ,nuts; bolts\n",
+  )
+  expect ledger.categories == ["Shops"]
+  expect ledger.partners.map(p => p.name) == ["Café", "Nuts; Bolts"]
+  expect ledger.flows == [Flow { from: 1, to: 0, points: 7 }]
+}
+
+test "refuses a bad list of partners" {
+  expect problem("", "") == `partners: the header has no "partner" column`
+  expect problem("{two_partners}sky,Shops\n", "") == `partners: line 4: "sky" is listed twice`
+  expect problem("{two_partners}Jet, \n", "") == `partners: line 4: the "category" cell is empty`
+  expect problem("{two_partners}Jet\n", "").starts_with("partners: line 4: ")
+}
+
+test "refuses bad flows" {
+  expect flow_problem("Sky,Spa,1") == `flows: line 2: "Spa" isn't in the list of partners`
+  expect flow_problem("Sky,Inn,0") == "flows: no points move between partners"
+  expect flow_problem("Sky,Inn,1,200").starts_with("flows: line 2: ")
+  points = each("-1", "1.5", "1e3", "many")
+  expect flow_problem("Sky,Inn,{points}")
+    == "flows: line 2: points must be digits only, not \"{points}\""
+}
+
+test "the total may reach the limit, but not pass it" {
+  expect flow_problem("Sky,Inn,{max_points - 1}\nInn,Sky,1") == "accepted"
+  points = each("2", "9223372036854775807", "99999999999999999999999")
+  expect flow_problem("Sky,Inn,{max_points - 1}\nInn,Sky,{points}")
+    == "flows: line 3: the points add up to more than 10^18"
+}
+
+test "damaged input is read or refused, and never panics" (position: u8, byte: u8) {
+  var damaged = copy "partner,category,from,to,points\nA,X,A,B,12\n\"B\",Y,B,B,3\n".bytes
+  damaged[Int(position) % damaged.size] = byte
+  text = damaged.utf8_lossy()
+  _ = problem(text, text)
+}
