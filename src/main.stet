@@ -2,15 +2,19 @@
 import cli
 import io
 import system
+import ./folding { Percent, Wheel }
 import ./ledger { Ledger }
 
 // Draws how loyalty points move among partners, as a chord wheel in SVG.
 data Options {
-  partners: cli.File,  // a CSV file with the columns partner and category
-  flows: cli.File,     // a CSV file with the columns from, to and points
+  partners: cli.File,       // a CSV file with the columns partner and category
+  flows: cli.File,          // a CSV file with the columns from, to and points
+  fold_below: Percent = 1,  // fold partners that have less than this share of the wheel
 }
 
-Options is cli.Cli { partners as "PARTNERS", flows as "FLOWS" }
+Options is cli.Cli {
+  partners as "PARTNERS", flows as "FLOWS", fold_below as "--fold-below PERCENT"
+}
 
 data Failure { exit_code: u8, message: Text }
 
@@ -31,10 +35,18 @@ fn read_ledger(options: Options) -> Ledger {
   }
 }
 
+fn summary(supplied: Ledger, wheel: Wheel) -> Text {
+  total = wheel.ribbons.sum(ribbon => ribbon.points)
+  """
+    Points:   {total.with_commas()} in {wheel.ribbons.size.with_noun("ribbon", "ribbons")}
+    Partners: {supplied.partners.size.with_commas()} on {wheel.arcs.size.with_noun("arc", "arcs")}
+    """
+}
+
 fn run(options: Options) {
   supplied = read_ledger(options)
-  total = supplied.flows.sum(flow => flow.points)
-  io.print_error("Points: {total.with_commas()}")
+  wheel = folding.fold(supplied, options.fold_below)
+  io.print_error(summary(supplied, wheel))
 }
 
 fn main() -> u8 {

@@ -23,7 +23,16 @@ fn with_tool(scene: fn()) {
 }
 
 test "prints a summary" with scenarios {
-  with_tool(() => { expect run_command("p f").stderr == "Points: 1,000\n" })
+  with_tool(() => {
+    expect run_command("p f").stderr == "Points:   1,000 in 3 ribbons\nPartners: 5 on 4 arcs\n"
+  })
+}
+
+test "--fold-below takes a percentage" with scenarios {
+  with_tool(() => {
+    expect run_command("p f --fold-below 0.25").stderr.contains("5 on 5 arcs")
+    expect run_command("p f --fold-below {each("-1", "100.01", "lots")}").exit_code == 2
+  })
 }
 
 test "a mistake in the data names its file and line" with scenarios {

@@ -1,0 +1,170 @@
+// Turns partners into arcs and flows into ribbons, folding each category's minor partners together.
+import ./ledger { Flow, Ledger, Partner }
+
+pub type Percent = Decimal(2) where 0 <= it <= 100
+
+// An arc stands for one partner, or for several that were folded. It holds their indexes.
+pub data Arc { category: Size, partners: List<Size> }
+
+// Arcs are in the order in which their first partners were listed. There's at most one ribbon from
+// one arc to another, and none is empty.
+pub data Wheel { arcs: List<Arc>, ribbons: List<Flow> }
+
+// The points that leave a partner or an arc, plus those that reach it.
+pub spec fn traffic_at(flows: [Flow], at: Int) -> Int {
+  flows.sum(flow => if flow.from == at { flow.points } else { 0 })
+    + flows.sum(flow => if flow.to == at { flow.points } else { 0 })
+}
+
+fn traffic(flows: [Flow], count: Size) -> List<Int> {
+  claim result.size == count
+  claim every at in 0..count { result[at] == traffic_at(flows, at) }
+
+  var totals = List.filled(count, 0)
+  for done, flow in flows {
+    invariant every at in 0..count { totals[at] == traffic_at(flows[..done], at) }
+
+    totals[flow.from] += flow.points
+    totals[flow.to] += flow.points
+  }
+
+  totals
+}
+
+// Each point leaves one partner and reaches one, so the wheel is twice as long as the total.
+spec fn is_minor(supplied: Ledger, partner: Int, below: Percent) -> Bool {
+  traffic_at(supplied.flows, partner) * 10_000
+    < below.units * 2 * supplied.flows.sum(flow => flow.points)
+}
+
+fn find_minor(supplied: Ledger, below: Percent) -> List<Bool> {
+  claim result.size == supplied.partners.size
+  claim every partner in 0..result.size { result[partner] == is_minor(supplied, partner, below) }
+
+  limit = i128(below.units) * 2 * supplied.flows.sum(flow => flow.points)
+  traffic(supplied.flows, supplied.partners.size).map(points => i128(points) * 10_000 < limit)
+}
+
+// The arcs list just those partners that `arc_of` sends to them.
+spec fn lists_match(arcs: [Arc], arc_of: [Size]) -> Bool {
+  (every partner, arc in arc_of { arc < arcs.size and arcs[arc].partners.has(partner) })
+    and every index, arc in arcs {
+      every partner in arc.partners { partner < arc_of.size and arc_of[partner] == index }
+    }
+}
+
+// Returns the arcs, and the index of each partner's arc.
+fn assign_arcs(partners: [Partner], minor: [Bool]) -> (List<Arc>, List<Size>) {
+  require minor.size == partners.size
+  claim result.1.size == partners.size and lists_match(result.0, result.1)
+  claim result.0.sum(arc => arc.partners.size) == partners.size
+  claim every partner, arc in result.1 {
+    result.0[arc].category == partners[partner].category
+      and (minor[partner] or result.0[arc].partners.size == 1)
+  }
+
+  // A category's minor partners all share one arc.
+  claim every a in 0..partners.size {
+    every b in 0..a {
+      if minor[a] and minor[b] and partners[a].category == partners[b].category {
+        result.1[a] == result.1[b]
+      }
+    }
+  }
+
+  var arcs = List<Arc>(), arc_of = List<Size>()
+  var folds = Map<Size, Size>()  // The arc that holds each category's minor partners.
+  for index, partner in partners {
+    invariant arc_of.size == index and lists_match(arcs, arc_of)
+    invariant arcs.sum(arc => arc.partners.size) == index
+    invariant every category, arc in folds { arc < arcs.size and arcs[arc].category == category }
+    invariant every done, arc in arc_of {
+      arcs[arc].category == partners[done].category
+        and minor[done] == (folds.get(partners[done].category) == arc)
+        and (minor[done] or arcs[arc].partners.size == 1)
+    }
+
+    if minor[index] and folds.get(partner.category) is some(arc) {
+      arc_of.push(arc)
+      arcs[arc].partners.push(index)
+    } else {
+      if minor[index] { folds[partner.category] = arcs.size }
+      arc_of.push(arcs.size)
+      arcs.push(Arc { category: partner.category, partners: [index] })
+    }
+  }
+
+  (arcs, arc_of)
+}
+
+spec fn points_between(flows: [Flow], from: Int, to: Int) -> Int {
+  flows.sum(flow => if flow.from == from and flow.to == to { flow.points } else { 0 })
+}
+
+// Adds up the flows that have the same two ends, and drops the empty ones.
+fn merge(flows: [Flow]) -> List<Flow> {
+  claim every from: Int, to: Int {
+    points_between(result, from, to) == points_between(flows, from, to)
+  }
+
+  claim result.sum(flow => flow.points) == flows.sum(flow => flow.points)
+
+  var merged = List<Flow>(), indexes = Map<(Size, Size), Size>()
+  for done, flow in flows {
+    invariant every ends, index in indexes {
+      index < merged.size and ends == (merged[index].from, merged[index].to)
+    }
+
+    invariant every from: Int, to: Int {
+      points_between(merged, from, to) == points_between(flows[..done], from, to)
+    }
+
+    if flow.points == 0 { continue }
+    if indexes.get((flow.from, flow.to)) is some(index) {
+      merged[index].points += flow.points
+    } else {
+      indexes[(flow.from, flow.to)] = merged.size
+      merged.push(flow)
+    }
+  }
+
+  merged
+}
+
+// Folds the partners whose arcs would take up less than `below` percent of the wheel.
+pub fn fold(supplied: Ledger, below: Percent) -> Wheel {
+  claim result.ribbons.sum(ribbon => ribbon.points) == supplied.flows.sum(flow => flow.points)
+  claim every from, source in result.arcs {
+    every to, target in result.arcs {
+      points_between(result.ribbons, from, to) == supplied.flows.sum(flow => {
+        if source.partners.has(flow.from) and target.partners.has(flow.to) {
+          flow.points
+        } else {
+          0
+        }
+      })
+    }
+  }
+
+  claim every partner in 0..supplied.partners.size {
+    any arc in result.arcs { arc.partners.has(partner) }
+  }
+
+  claim result.arcs.sum(arc => arc.partners.size) == supplied.partners.size
+  claim every arc in result.arcs {
+    every partner in arc.partners {
+      partner < supplied.partners.size
+        and supplied.partners[partner].category == arc.category
+        and (arc.partners.size == 1 or is_minor(supplied, partner, below))
+    }
+  }
+
+  (arcs, arc_of) = assign_arcs(supplied.partners, find_minor(supplied, below))
+  between_arcs = supplied.flows.map(flow => Flow {
+    from: arc_of[flow.from],
+    to: arc_of[flow.to],
+    points: flow.points,
+  })
+
+  Wheel { arcs, ribbons: merge(between_arcs) }
+}

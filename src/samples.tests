@@ -1,0 +1,18 @@
+// Builds small ledgers from generated values.
+import ./ledger { Flow, Ledger, Partner }
+
+pub type CategoryIndex = Int where 0 <= it <= 3
+pub type PartnerIndex = Int where 0 <= it <= 11
+pub data SampleFlow { from: PartnerIndex, to: PartnerIndex, points: u16 }
+pub data Sample { categories: [CategoryIndex; 12], flows: List<SampleFlow> }
+
+// The categories come mixed, and some may have no partners. As in a real ledger, some points move.
+pub fn Sample.ledger(self) -> Ledger {
+  var flows = @flows.map(flow => Flow { from: flow.from, to: flow.to, points: flow.points })
+  flows.push(Flow { from: 0, to: 1, points: 1 })
+  Ledger {
+    categories: ["Airlines", "Hotels", "Shops", "Banks"],
+    partners: List.filled_by(12, i => Partner { name: "P{i}", category: @categories[i] }),
+    flows,
+  }
+}
