@@ -1,0 +1,18 @@
+import ./ledger { Flow }
+
+fn wheel_of(categories: [Size], ribbons: [Flow]) -> Wheel {
+  Wheel { arcs: categories.map(category => Arc { category, partners: [] }), ribbons }
+}
+
+test "the supplied order is kept as it is, unless it mixes categories" {
+  expect supplied_order(wheel_of([0, 0, 1, 2, 2], [])) == [0, 1, 2, 3, 4]
+  expect supplied_order(wheel_of([0, 1, 0, 2, 1], [])) == [0, 2, 1, 4, 3]
+}
+
+test "a proposal is taken only if it's better once its categories are gathered" {
+  ribbons = [Flow { from: 0, to: 2, points: 5 }, Flow { from: 1, to: 3, points: 7 }]
+  wheel = wheel_of([0, 0, 1, 1], ribbons)
+  expect choose(wheel, [3, 2, 0, 1]) == [3, 2, 0, 1]
+  expect choose(wheel, [2, 3, 0, 1]) == [0, 1, 2, 3]  // A tie.
+  expect choose(wheel, [0, 2, 3, 1]) == [0, 1, 2, 3]  // Only better while it's broken.
+}
