@@ -2,14 +2,18 @@
 import cli
 import io
 import system
+import ./crossings
 import ./folding { Percent, Wheel }
 import ./ledger { Ledger }
+import ./ordering
+import ./search
 
 // Draws how loyalty points move among partners, as a chord wheel in SVG.
 data Options {
   partners: cli.File,       // a CSV file with the columns partner and category
   flows: cli.File,          // a CSV file with the columns from, to and points
   fold_below: Percent = 1,  // fold partners that have less than this share of the wheel
+  keep_order: Bool,         // leave the partners in the supplied order
 }
 
 Options is cli.Cli {
@@ -35,18 +39,33 @@ fn read_ledger(options: Options) -> Ledger {
   }
 }
 
-fn summary(supplied: Ledger, wheel: Wheel) -> Text {
+fn summary(supplied: Ledger, wheel: Wheel, order: [Size]) -> Text {
   total = wheel.ribbons.sum(ribbon => ribbon.points)
+  score = crossings.score(wheel.ribbons, order)
+  supplied_score = crossings.score(wheel.ribbons, ordering.supplied_order(wheel))
+  change = if score == supplied_score {
+    ""
+  } else {
+    ", down {(100.0 * F64(supplied_score - score) / F64(supplied_score)).to_fixed(1)}%"
+  }
+
   """
     Points:   {total.with_commas()} in {wheel.ribbons.size.with_noun("ribbon", "ribbons")}
     Partners: {supplied.partners.size.with_commas()} on {wheel.arcs.size.with_noun("arc", "arcs")}
+    Score:    {supplied_score} as supplied, {score} as drawn{change}
     """
 }
 
 fn run(options: Options) {
   supplied = read_ledger(options)
   wheel = folding.fold(supplied, options.fold_below)
-  io.print_error(summary(supplied, wheel))
+  order = if options.keep_order {
+    ordering.supplied_order(wheel)
+  } else {
+    ordering.choose(wheel, search.propose(wheel))
+  }
+
+  io.print_error(summary(supplied, wheel, order))
 }
 
 fn main() -> u8 {

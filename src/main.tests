@@ -24,7 +24,18 @@ fn with_tool(scene: fn()) {
 
 test "prints a summary" with scenarios {
   with_tool(() => {
-    expect run_command("p f").stderr == "Points:   1,000 in 3 ribbons\nPartners: 5 on 4 arcs\n"
+    expect run_command("p f").stderr == """
+      Points:   1,000 in 3 ribbons
+      Partners: 5 on 4 arcs
+      Score:    6000 as supplied, 0 as drawn, down 100.0%
+
+      """
+  })
+}
+
+test "--keep-order leaves the tangle" with scenarios {
+  with_tool(() => {
+    expect run_command("p f --keep-order").stderr.ends_with("6000 as supplied, 6000 as drawn\n")
   })
 }
 

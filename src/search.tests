@@ -1,0 +1,80 @@
+import ./folding { Arc }
+import ./ledger { Flow, max_points }
+import ./samples { PartnerIndex, Sample }
+
+fn wheel_of(categories: [Size], ribbons: [Flow]) -> Wheel {
+  Wheel { arcs: categories.map(category => Arc { category, partners: [] }), ribbons }
+}
+
+fn stretch_count(wheel: Wheel, order: [Size]) -> Int {
+  order.map(arc => wheel.arcs[arc].category).chunks_by(category => category).size
+}
+
+// Tries every order that starts with order[..fixed], and has three unbroken categories.
+fn lowest_score(wheel: Wheel, edit order: List<Size>, fixed: Size) -> i128? {
+  if stretch_count(wheel, order[..fixed]) > 3 { return none }
+  if fixed == order.size { return crossings.score(wheel.ribbons, order) }
+  var scores = List<i128>()
+  for next in fixed..order.size {
+    order.swap(fixed, next)
+    if lowest_score(wheel, edit order, fixed + 1) is some(score) { scores.push(score) }
+    order.swap(fixed, next)
+  }
+
+  scores.min()
+}
+
+test "a slide costs what scoring the whole wheel again says" (sample: Sample, last: PartnerIndex) {
+  wheel = folding.fold(sample.ledger(), 0)
+  order = ordering.supplied_order(wheel)
+  for passed, cost in Search.new(wheel, 0).slide_costs(order, last + 1) {
+    var moved = copy order
+    moved[..last + 1 + passed].rotate_left(last + 1)
+    expect cost == crossings.score(wheel.ribbons, moved) - crossings.score(wheel.ribbons, order)
+  }
+}
+
+test "a proposal is whole, unbroken and no worse, wherever the effort runs out" (
+  sample: Sample,
+  effort: u16,
+) {
+  wheel = folding.fold(sample.ledger(), 0)
+  supplied = ordering.supplied_order(wheel)
+  proposal = propose(wheel, effort)
+  expect proposal.sorted() == supplied.sorted()
+  expect stretch_count(wheel, proposal) == stretch_count(wheel, supplied)
+  expect crossings.score(wheel.ribbons, proposal) <= crossings.score(wheel.ribbons, supplied)
+}
+
+test "finds the best of all orders on small wheels" {
+  var rng = random.new(each(0..12)), ribbons = List<Flow>()
+  for _ in 0..20 {
+    ribbons.push(Flow { from: rng.below(8), to: rng.below(8), points: rng.between(1, 30).pow(3) })
+  }
+
+  wheel = wheel_of([0, 0, 0, 1, 1, 1, 2, 2], ribbons)
+  var order = ordering.supplied_order(wheel)
+  expect lowest_score(wheel, edit order, 0) == crossings.score(ribbons, propose(wheel))
+}
+
+test "when some ribbons have to cross, the lightest do" {
+  heavy = each(1000, max_points / 5)
+  wheel = wheel_of(
+    [0, 1, 2, 3],
+    [
+      Flow { from: 0, to: 2, points: heavy },
+      Flow { from: 1, to: 3, points: heavy },
+      Flow { from: 0, to: 3, points: heavy },
+      Flow { from: 1, to: 2, points: heavy },
+      Flow { from: 0, to: 1, points: 2 },
+      Flow { from: 2, to: 3, points: 3 },
+    ],
+  )
+  expect crossings.score(wheel.ribbons, propose(wheel)) == 2 * 3
+}
+
+test "untangles a ring of 30 partners that was listed out of order" {
+  ribbons = List.filled_by(30, i => Flow { from: i * 7 % 30, to: (i + 1) * 7 % 30, points: 1 + i })
+  wheel = wheel_of(List<Size>.filled(30, 0), ribbons)
+  expect crossings.score(ribbons, propose(wheel)) == 0
+}
