@@ -1,4 +1,4 @@
-// The command: reads the two files, and reports on them.
+// The command: reads the two files, writes the picture, and prints a summary on standard error.
 import cli
 import io
 import system
@@ -6,18 +6,23 @@ import ./crossings
 import ./folding { Percent, Wheel }
 import ./ledger { Ledger }
 import ./ordering
+import ./picture
 import ./search
 
 // Draws how loyalty points move among partners, as a chord wheel in SVG.
 data Options {
   partners: cli.File,       // a CSV file with the columns partner and category
   flows: cli.File,          // a CSV file with the columns from, to and points
+  out: cli.File?,           // save the SVG here, and don't print it
   fold_below: Percent = 1,  // fold partners that have less than this share of the wheel
   keep_order: Bool,         // leave the partners in the supplied order
 }
 
 Options is cli.Cli {
-  partners as "PARTNERS", flows as "FLOWS", fold_below as "--fold-below PERCENT"
+  partners as "PARTNERS",
+  flows as "FLOWS",
+  out as "-o --out FILE",
+  fold_below as "--fold-below PERCENT"
 }
 
 data Failure { exit_code: u8, message: Text }
@@ -56,6 +61,22 @@ fn summary(supplied: Ledger, wheel: Wheel, order: [Size]) -> Text {
     """
 }
 
+fn write_picture(options: Options, svg: Str) {
+  {
+    if options.out is some(out) {
+      for input in [options.partners, options.flows] {
+        if io.is_same_file(out.path(), input.path()) {
+          fail Failure { exit_code: 2, message: "--out would overwrite {input.text()}" }
+        }
+      }
+    }
+
+    io.save_or_print(options.out?.path(), add => add(svg))
+  } catch io.Error(e) {
+    fail Failure { exit_code: 3, message: "{e.unquoted()}" }
+  }
+}
+
 fn run(options: Options) {
   supplied = read_ledger(options)
   wheel = folding.fold(supplied, options.fold_below)
@@ -65,6 +86,7 @@ fn run(options: Options) {
     ordering.choose(wheel, search.propose(wheel))
   }
 
+  write_picture(options, picture.draw(supplied, wheel, order))
   io.print_error(summary(supplied, wheel, order))
 }
 

@@ -1,5 +1,5 @@
 // These tests run the real main on a simulated machine.
-import server/scenarios { CommandResult, run_command, write_file }
+import server/scenarios { CommandResult, read_file, run_command, write_file }
 
 const partners_csv = """
   partner,category
@@ -61,5 +61,43 @@ test "a missing file or operand exits with 2" with scenarios {
     expect run_command("x f")
       == CommandResult { exit_code: 2, stderr: "chordwheel: x: no such file or folder\n" }
     expect run_command("p").exit_code == 2
+  })
+}
+
+test "draws a ribbon for each total, and names the folded partners" with scenarios {
+  with_tool(() => {
+    svg = run_command("p f").stdout
+    expect svg.starts_with("<svg ") and svg.ends_with("</svg>\n")
+    expect svg.count("→") == 3
+    for tip in [
+      "Sky → Inn: 600",
+      "Jet → Sky: 390",
+      "Jet → Other Hotels (2): 10",
+      "Sky: 600 out, 390 in",
+      "Other Hotels (2): 0 out, 10 in\nSpa\nHut",
+    ] {
+      expect svg.contains("<title>{tip}</title>")
+    }
+  })
+}
+
+test "--out saves the same picture, but never over an input" with scenarios {
+  with_tool(() => {
+    expect run_command("p f -o wheel.svg").stdout == ""
+    expect read_file("wheel.svg") == run_command("p f").stdout
+    expect run_command("p f -o f")
+      == CommandResult { exit_code: 2, stderr: "chordwheel: --out would overwrite f\n" }
+    expect read_file("f") == flows_csv
+    expect run_command("p f -o nowhere/wheel.svg").exit_code == 3
+  })
+}
+
+test "a name can't add markup" with scenarios {
+  with_tool(() => {
+    write_file("p", "partner,category\n<script>,<b>\nB&B\u{1},<b>\n")
+    write_file("f", "from,to,points\n<script>,B&B\u{1},1\n")
+    svg = run_command("p f").stdout
+    expect svg.contains("&lt;script&gt; → B&amp;B\u{fffd}: 1")
+    expect not svg.contains("<script") and not svg.contains("<b>")
   })
 }
