@@ -11,11 +11,12 @@ import ./search
 
 // Draws how loyalty points move among partners, as a chord wheel in SVG.
 data Options {
-  partners: cli.File,       // a CSV file with the columns partner and category
-  flows: cli.File,          // a CSV file with the columns from, to and points
-  out: cli.File?,           // save the SVG here, and don't print it
+  partners: cli.File,  // a CSV file with the columns partner and category
+  flows: cli.File,  // a CSV file with the columns from, to and points
+  out: cli.File?,  // save the SVG here, and don't print it
+  title: Text = "Points moved between partners",  // the heading of the picture
   fold_below: Percent = 1,  // fold partners that have less than this share of the wheel
-  keep_order: Bool,         // leave the partners in the supplied order
+  keep_order: Bool,  // leave the partners in the supplied order
 }
 
 Options is cli.Cli {
@@ -86,7 +87,7 @@ fn run(options: Options) {
     ordering.choose(wheel, search.propose(wheel))
   }
 
-  write_picture(options, picture.draw(supplied, wheel, order))
+  write_picture(options, picture.draw(supplied, wheel, order, options.title))
   io.print_error(summary(supplied, wheel, order))
 }
 

@@ -101,3 +101,15 @@ test "a name can't add markup" with scenarios {
     expect not svg.contains("<script") and not svg.contains("<b>")
   })
 }
+
+test "names each arc clockwise, with its totals, under the title and over the key" with scenarios {
+  with_tool(() => {
+    svg = run_command("p f --keep-order --title Q3").stdout
+    texts = ["Q3", "Sky", "600 out · 390 in", "Jet", "Inn", "Other Hotels (2)", "Airlines"]
+    found = texts.filter_map(text => {
+      svg.find_bytes(">{text}</text>") else svg.find_bytes(">{text}</tspan>")
+    })
+
+    expect found.size == texts.size and found.is_sorted()
+  })
+}

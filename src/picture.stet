@@ -4,7 +4,9 @@ import markup
 import ./angles { Angles, Span }
 import ./crossings
 import ./folding { Arc, Wheel }
+import ./labels { Label }
 import ./ledger { Ledger }
+import ./lettering
 import ./shapes { number }
 import ./slices { End, points_going }
 
@@ -15,6 +17,14 @@ const arc_outer = 18.0
 const category_inner = 21.0
 const category_outer = 24.0
 const margin = 28.0
+const name_size = 13.0
+const note_size = 11.0
+const title_size = 22.0
+const label_padding = 5.0
+const key_row_height = 22.0
+
+const explanation =
+  "Ribbons have the color of the partner that the points leave, and point to where they go."
 
 type Drawing {
   supplied: read Ledger,
@@ -105,19 +115,109 @@ fn Drawing.category_rings(self) -> List<Html> {
   rings
 }
 
-pub fn draw(supplied: Ledger, wheel: Wheel, order: [Size]) -> Text {
+fn Drawing.totals(self, arc: Size) -> Text {
+  outgoing = lettering.short_count(points_going(@divided[arc], :outgoing))
+  incoming = lettering.short_count(points_going(@divided[arc], :incoming))
+  "{outgoing} out · {incoming} in"
+}
+
+// How far the label reaches to the left or right of the center.
+fn Drawing.label_reach(self, arc: Size, label: Label) -> F64 {
+  label.anchor.x.abs()
+    + 2.0 * label_padding
+    + lettering.width(@names[arc], name_size)
+    + lettering.width(@totals(arc), note_size)
+}
+
+// The name is next to the leader on either side, with the totals beyond it.
+fn Drawing.label(self, arc: Size, label: Label) -> Html {
+  points = label.leader.map(point => point.pair()).join(" ")
+  x = number(label.anchor.x + label.side.sign() * label_padding)
+  y = number(label.anchor.y + 0.35 * name_size)
+  name: Html = "<tspan>{@names[arc]}</tspan>"
+  totals: Html = "<tspan font-size=\"{note_size}\" fill=\"#667\">{@totals(arc)}</tspan>"
+  text: Html = match label.side {
+    :right => "<text x=\"{x}\" y=\"{y}\">{name}\u{2002}{totals}</text>"
+    :left => "<text x=\"{x}\" y=\"{y}\" text-anchor=\"end\">{totals}\u{2002}{name}</text>"
+  }
+
+  "<polyline points=\"{points}\" fill=\"none\" stroke=\"{@shades[arc]}\"/>{text}\n"
+}
+
+// Lists the categories in centered rows, from `top` down. Returns the key and where it ends.
+fn Drawing.key(self, top: F64, max_width: F64) -> (List<Html>, F64) {
+  widths = @supplied.categories.map(name => 30.0 + lettering.width(name, name_size))
+  var rows = List<List<Size>>(), used = 0.0
+  for category, width in widths {
+    if rows.is_empty() or used + width > max_width {
+      rows.push([])
+      used = 0.0
+    }
+
+    rows[rows.size - 1].push(category)
+    used += width
+  }
+
+  var entries = List<Html>(), y = top
+  for row in rows {
+    var x = -row.sum(category => widths[category]) / 2.0
+    for category in row {
+      entries.push("""
+        <g transform="translate({number(x)} {number(y)})">
+        <rect width="12" height="12" rx="2" fill="{category_color(category)}"/>
+        <text x="18" y="11">{@supplied.categories[category]}</text></g>
+
+        """)
+      x += widths[category]
+    }
+
+    y += key_row_height
+  }
+
+  (entries, y)
+}
+
+pub fn draw(supplied: Ledger, wheel: Wheel, order: [Size], title: Str) -> Text {
   drawing = Drawing.new(supplied, wheel, order)
-  reach = drawing.rim + category_outer + margin
-  (corner, size) = (number(-reach), number(2.0 * reach))
+  radius = drawing.rim + category_outer
+  placed = labels.place(drawing.angles.arcs.map(span => span.middle()), radius)
+
+  // The page grows to hold everything, and keeps the wheel in the middle.
+  var reach = max(radius, lettering.width(title, title_size) / 2.0), top = -radius, bottom = radius
+  for name in supplied.categories { reach = max(reach, lettering.width(name, name_size) / 2.0) }
+  for arc, label in placed {
+    reach = max(reach, drawing.label_reach(arc, label))
+    for point in label.leader {
+      reach = max(reach, point.x.abs())
+      top = min(top, point.y)
+      bottom = max(bottom, point.y)
+    }
+  }
+
+  title_y = top - margin
+  (key, key_end) = drawing.key(bottom + margin, 2.0 * reach)
+  explanation_y = key_end + note_size
+  page_top = title_y - title_size - margin
+  (x, y) = (number(-reach - margin), number(page_top))
+  (width, height) = (number(2.0 * (reach + margin)), number(explanation_y + margin - page_top))
   svg: Html = """
-    <svg xmlns="http://www.w3.org/2000/svg" viewBox="{corner} {corner} {size} {size}">
-    <rect x="{corner}" y="{corner}" width="{size}" height="{size}" fill="#fff"/>
+    <svg xmlns="http://www.w3.org/2000/svg" width="{width}" height="{height}" viewBox="{x} {y} {width} {height}">
+    <title>{title}</title>
+    <rect x="{x}" y="{y}" width="{width}" height="{height}" fill="#fff"/>
     <g id="ribbons" fill-opacity="0.66" stroke-width="0.4" stroke-linejoin="round">
     {drawing.ribbons()}</g>
     <g id="arcs" stroke-width="0.4">
     {order.map(arc => drawing.arc(arc))}</g>
     <g id="categories">
     {drawing.category_rings()}</g>
+    <g font-family="Helvetica, Arial, sans-serif" font-size="{name_size}" fill="#223">
+    <text y="{number(title_y)}" text-anchor="middle" font-size="{title_size}">{title}</text>
+    <g id="names">
+    {order.map(arc => drawing.label(arc, placed[arc]))}</g>
+    <g id="key">
+    {key}</g>
+    <text y="{number(explanation_y)}" text-anchor="middle" font-size="{note_size}" fill="#667">{explanation}</text>
+    </g>
     </svg>
 
     """
