@@ -11,7 +11,7 @@ import ./shapes { number }
 import ./slices { End, points_going }
 
 // Sizes are in pixels. The rings are measured outward from the rim, where the ribbons end.
-const tip_length = 26.0
+const shortest_tip = 26.0
 const arc_inner = 2.0
 const arc_outer = 18.0
 const category_inner = 21.0
@@ -33,14 +33,16 @@ type Drawing {
   divided: List<List<End>>,
   angles: Angles,
   rim: F64,
+  shoulder: F64,
   names: List<Text>,    // by arc
   shades: List<Color>,  // by arc
 }
 
-// The first few hues are picked by eye, and the rest are spaced by the golden angle.
+// The first categories' hues are picked by eye, and the rest are spaced by the golden angle.
+const hues = [255.0, 55.0, 165.0, 355.0, 305.0, 105.0, 210.0, 25.0, 135.0, 280.0]
+
 fn tint(category: Size, lightness: F64, chroma: F64) -> Color {
-  degrees =
-    [255.0, 55.0, 165.0, 355.0, 305.0, 105.0, 210.0].get(category) else F64(category) * 137.5
+  degrees = hues.get(category) else F64(category) * 137.5
   colors.oklab(lightness, chroma * degrees.to_radians().cos(), chroma * degrees.to_radians().sin())
 }
 
@@ -57,16 +59,29 @@ fn arc_name(supplied: Ledger, arc: Arc) -> Text {
   "Other {supplied.categories[arc.category]} ({arc.partners.size})"
 }
 
+// A wide ribbon needs a long tip to look pointed. All tips are as long as the widest one needs,
+// since ribbons only stay apart if they cross the same circle.
+fn tip_length(heads: [Span], rim: F64) -> F64 {
+  widest = heads.map(span => span.end - span.start).max() else panic("a wheel has ribbons")
+  max(shortest_tip, rim * min(0.25 * widest, 0.3))
+}
+
+expect tip_length([Span { start: 0.0, end: 0.1 }], 300.0) == shortest_tip
+expect tip_length([Span { start: 0.0, end: 0.1 }, Span { start: 1.0, end: 2.0 }], 300.0) == 75.0
+
 fn Drawing.new(supplied: Ledger, wheel: Wheel, order: [Size]) -> Drawing {
   divided = slices.divide(wheel.ribbons, order)
+  measured = angles.measure(wheel, order, divided)
   place_of = crossings.places(order)
+  rim = max(290.0, 3.5 * F64(order.size))  // A wheel with many names grows to keep up with them.
   Drawing {
     supplied,
     wheel,
     order,
-    angles: angles.measure(wheel, order, divided),
+    angles: measured,
     divided,
-    rim: max(290.0, 3.5 * F64(order.size)),  // A wheel with many names grows to keep up with them.
+    rim,
+    shoulder: rim - tip_length(measured.heads, rim),
     names: wheel.arcs.map(arc => arc_name(supplied, arc)),
     shades: List.filled_by(order.size, arc => arc_color(wheel.arcs[arc], place_of[arc])),
   }
@@ -79,7 +94,7 @@ fn Drawing.ribbons(self) -> List<Html> {
 
 fn Drawing.ribbon(self, index: Size) -> Html {
   ribbon = @wheel.ribbons[index]
-  path = shapes.ribbon(@angles.tails[index], @angles.heads[index], @rim - tip_length, @rim)
+  path = shapes.ribbon(@angles.tails[index], @angles.heads[index], @shoulder, @rim)
   color = @shades[ribbon.from]
   tip = "{@names[ribbon.from]} → {@names[ribbon.to]}: {ribbon.points.with_commas()}"
   "<path d=\"{path}\" fill=\"{color}\" stroke=\"{color}\"><title>{tip}</title></path>\n"
