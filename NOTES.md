@@ -17,3 +17,17 @@
 5. The final order never scores worse than the supplied one.
 6. Ribbons cross in the picture only where the score counts a crossing.
 7. No name is printed over another name or over the wheel.
+
+## Other rules that a user would notice
+- Headers and names match whatever their case or surrounding spaces, and are shown as first listed.
+- Cells may be separated by commas, semicolons, tabs or bars. Rows of empty cells are skipped.
+- A partner that's listed twice, a flow with an unlisted partner, and flows with no points at all are
+  refused. Nothing is drawn or saved then.
+- Points that go both ways make two ribbons, and are never netted.
+- Points from a partner to itself, or between partners that were folded together, are a loop. They
+  count as both outgoing and incoming.
+- A folded arc is named like "Other Hotels (3)". A category's only minor partner keeps its own name.
+- A partner with no points that isn't folded keeps its name, on a hairline arc.
+- If the search only ties with the supplied order, the supplied order is drawn.
+- The first category that's listed always starts at the top.
+- `--out` refuses to overwrite either input.
