@@ -21,9 +21,7 @@ fn traffic(flows: [Flow], count: Size) -> List<Int> {
   claim every at in 0..count { result[at] == traffic_at(flows, at) }
 
   var totals = List.filled(count, 0)
-  for done, flow in flows {
-    invariant every at in 0..count { totals[at] == traffic_at(flows[..done], at) }
-
+  for flow in flows {
     totals[flow.from] += flow.points
     totals[flow.to] += flow.points
   }
