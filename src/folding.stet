@@ -6,8 +6,6 @@ pub type Percent = Decimal(2) where 0 <= it <= 100
 // An arc stands for one partner, or for several that were folded. It holds their indexes.
 pub data Arc { category: Size, partners: List<Size> }
 
-// Arcs are in the order in which their first partners were listed. There's at most one ribbon from
-// one arc to another, and none is empty.
 pub data Wheel { arcs: List<Arc>, ribbons: List<Flow> }
 
 // The points that leave a partner or an arc, plus those that reach it.
@@ -51,11 +49,21 @@ spec fn lists_match(arcs: [Arc], arc_of: [Size]) -> Bool {
     }
 }
 
+// No arc is empty, and each stands where the first of its partners was listed.
+spec fn follows_partners(arcs: [Arc]) -> Bool {
+  (every arc in arcs {
+    arc.partners.size > 0 and every partner in arc.partners { arc.partners[0] <= partner }
+  })
+    and every later in 0..arcs.size {
+      every earlier in 0..later { arcs[earlier].partners[0] < arcs[later].partners[0] }
+    }
+}
+
 // Returns the arcs, and the index of each partner's arc.
 fn assign_arcs(partners: [Partner], minor: [Bool]) -> (List<Arc>, List<Size>) {
   require minor.size == partners.size
   claim result.1.size == partners.size and lists_match(result.0, result.1)
-  claim result.0.sum(arc => arc.partners.size) == partners.size
+  claim result.0.sum(arc => arc.partners.size) == partners.size and follows_partners(result.0)
   claim every partner, arc in result.1 {
     result.0[arc].category == partners[partner].category
       and (minor[partner] or result.0[arc].partners.size == 1)
@@ -74,7 +82,7 @@ fn assign_arcs(partners: [Partner], minor: [Bool]) -> (List<Arc>, List<Size>) {
   var folds = Map<Size, Size>()  // The arc that holds each category's minor partners.
   for index, partner in partners {
     invariant arc_of.size == index and lists_match(arcs, arc_of)
-    invariant arcs.sum(arc => arc.partners.size) == index
+    invariant arcs.sum(arc => arc.partners.size) == index and follows_partners(arcs)
     invariant every category, arc in folds { arc < arcs.size and arcs[arc].category == category }
     invariant every done, arc in arc_of {
       arcs[arc].category == partners[done].category
@@ -99,6 +107,15 @@ spec fn points_between(flows: [Flow], from: Int, to: Int) -> Int {
   flows.sum(flow => if flow.from == from and flow.to == to { flow.points } else { 0 })
 }
 
+// There's at most one ribbon from one arc to another, and none is empty.
+spec fn is_merged(ribbons: [Flow]) -> Bool {
+  every at, ribbon in ribbons {
+    ribbon.points > 0 and every other in 0..at {
+      ribbons[other].from != ribbon.from or ribbons[other].to != ribbon.to
+    }
+  }
+}
+
 // Adds up the flows that have the same two ends, and drops the empty ones.
 fn merge(flows: [Flow]) -> List<Flow> {
   claim every from: Int, to: Int {
@@ -106,11 +123,23 @@ fn merge(flows: [Flow]) -> List<Flow> {
   }
 
   claim result.sum(flow => flow.points) == flows.sum(flow => flow.points)
+  claim is_merged(result)
+  claim every ribbon in result {
+    any flow in flows { flow.from == ribbon.from and flow.to == ribbon.to }
+  }
 
   var merged = List<Flow>(), indexes = Map<(Size, Size), Size>()
   for done, flow in flows {
     invariant every ends, index in indexes {
       index < merged.size and ends == (merged[index].from, merged[index].to)
+    }
+
+    invariant every index, ribbon in merged {
+      ribbon.points > 0 and indexes.get((ribbon.from, ribbon.to)) == index
+    }
+
+    invariant every ribbon in merged {
+      any source in flows { source.from == ribbon.from and source.to == ribbon.to }
     }
 
     invariant every from: Int, to: Int {
@@ -155,6 +184,25 @@ pub fn fold(supplied: Ledger, below: Percent) -> Wheel {
         and supplied.partners[partner].category == arc.category
         and (arc.partners.size == 1 or is_minor(supplied, partner, below))
     }
+  }
+
+  // A category's minor partners all share one arc.
+  claim every arc in result.arcs {
+    every partner in arc.partners {
+      every other, listed in supplied.partners {
+        if listed.category == arc.category
+            and is_minor(supplied, partner, below)
+            and is_minor(supplied, other, below) {
+          arc.partners.has(other)
+        }
+      }
+    }
+  }
+
+  claim follows_partners(result.arcs)
+  claim is_merged(result.ribbons)
+  claim every ribbon in result.ribbons {
+    ribbon.from < result.arcs.size and ribbon.to < result.arcs.size
   }
 
   (arcs, arc_of) = assign_arcs(supplied.partners, find_minor(supplied, below))
