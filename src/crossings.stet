@@ -1,10 +1,23 @@
 // Scores an order by how tangled it is. An order lists the arcs' indexes, clockwise.
 import ./ledger { Flow }
 
+// Where an arc stands, in an order that has it once.
+pub spec fn place_in(order: [Size], arc: Int) -> Int {
+  order.find_last_where(listed => listed == arc) else 0
+}
+
 // Returns each arc's position in the order.
 pub fn places(order: [Size]) -> List<Size> {
+  claim result.size == order.size
+  claim every arc, place in result { place == place_in(order, arc) }
+
   var place_of = List<Size>.filled(order.size, 0)
-  for place, arc in order { place_of[arc] = place }
+  for place, arc in order {
+    invariant every other, found in place_of { found == place_in(order[..place], other) }
+
+    place_of[arc] = place
+  }
+
   place_of
 }
 

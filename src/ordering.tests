@@ -9,6 +9,15 @@ test "the supplied order is kept as it is, unless it mixes categories" {
   expect supplied_order(wheel_of([0, 1, 0, 2, 1], [])) == [0, 2, 1, 4, 3]
 }
 
+test "a folded arc stands where the first of its partners was listed" {
+  supplied = ledger.parse(
+    "partner,category\nHut,Hotel\nSky,Air\nInn,Hotel\nJet,Air\nSpa,Hotel\n",
+    "from,to,points\nSky,Inn,500\nJet,Inn,498\nSpa,Hut,2\n",
+  )
+  wheel = folding.fold(supplied, 1)
+  expect supplied_order(wheel).map(arc => wheel.arcs[arc].partners) == [[0, 4], [2], [1], [3]]
+}
+
 test "a proposal is taken only if it's better once its categories are gathered" {
   ribbons = [Flow { from: 0, to: 2, points: 5 }, Flow { from: 1, to: 3, points: 7 }]
   wheel = wheel_of([0, 0, 1, 1], ribbons)
