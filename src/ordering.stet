@@ -1,5 +1,5 @@
 // Decides the order of the arcs. Its rules hold whatever order is proposed to it.
-import ./crossings
+import ./crossings { tangle }
 import ./folding { Arc, Wheel }
 
 spec fn has_each_arc_once(order: [Size], arcs: [Arc]) -> Bool {
@@ -96,8 +96,7 @@ pub fn supplied_order(wheel: Wheel) -> List<Size> {
 pub fn choose(wheel: Wheel, proposal: [Size]) -> List<Size> {
   claim has_each_arc_once(result, wheel.arcs) and is_unbroken(result, wheel.arcs)
   claim result == supplied_order(wheel)
-    or crossings.score(wheel.ribbons, result)
-      < crossings.score(wheel.ribbons, supplied_order(wheel))
+    or tangle(wheel.ribbons, result) < tangle(wheel.ribbons, supplied_order(wheel))
 
   supplied = supplied_order(wheel)
   proposed = gather(wheel.arcs, proposal)
