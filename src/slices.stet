@@ -27,6 +27,18 @@ spec fn accounts_for(ends: [End], arc: Int, ribbons: [Flow]) -> Bool {
     }
 }
 
+spec fn count_ends(ends: [End], ribbon: Int, direction: Direction) -> Int {
+  ends.count(end => end.ribbon == ribbon and end.direction == direction)
+}
+
+// The arc has one tail for each ribbon that leaves it, and one head for each that reaches it.
+spec fn has_each_end_once(ends: [End], arc: Int, ribbons: [Flow]) -> Bool {
+  every index, ribbon in ribbons {
+    count_ends(ends, index, :outgoing) == (if ribbon.from == arc { 1 } else { 0 })
+      and count_ends(ends, index, :incoming) == (if ribbon.to == arc { 1 } else { 0 })
+  }
+}
+
 // The first starts at 0, and each of the others where the one before it stops.
 spec fn is_gapless(ends: [End]) -> Bool {
   every at, end in ends {
@@ -37,10 +49,13 @@ spec fn is_gapless(ends: [End]) -> Bool {
 fn collect_ends(ribbons: [Flow], arc_count: Size) -> List<List<End>> {
   claim result.size == arc_count
   claim every arc, ends in result { accounts_for(ends, arc, ribbons) }
+  claim every arc, ends in result { has_each_end_once(ends, arc, ribbons) }
+  claim every ribbon in ribbons { ribbon.from < arc_count and ribbon.to < arc_count }
 
   var by_arc = List.filled(arc_count, List<End>())
   for ribbon, flow in ribbons {
     invariant every arc, ends in by_arc { accounts_for(ends, arc, ribbons[..ribbon]) }
+    invariant every arc, ends in by_arc { has_each_end_once(ends, arc, ribbons[..ribbon]) }
 
     by_arc[flow.from].push(End { ribbon, direction: :outgoing, start: 0, points: flow.points })
     by_arc[flow.to].push(End { ribbon, direction: :incoming, start: 0, points: flow.points })
@@ -62,11 +77,14 @@ fn nesting_key(end: End, ribbons: [Flow], place_of: [Size]) -> (Int, Int) {
 
 fn line_up(ends: [End], arc: Size, ribbons: [Flow], place_of: [Size]) -> List<End> {
   proved require accounts_for(ends, arc, ribbons)
+  proved require has_each_end_once(ends, arc, ribbons)
   claim accounts_for(result, arc, ribbons) and is_gapless(result)
+  claim has_each_end_once(result, arc, ribbons)
 
   var lined_up = ends.sorted_by(end => nesting_key(end, ribbons, place_of)), start = 0
   for at in 0..lined_up.size {
     invariant accounts_for(lined_up, arc, ribbons) and is_gapless(lined_up[..at])
+    invariant has_each_end_once(lined_up, arc, ribbons)
     invariant start == if at == 0 { 0 } else { lined_up[at - 1].start + lined_up[at - 1].points }
 
     lined_up[at].start = start
@@ -80,6 +98,10 @@ fn line_up(ends: [End], arc: Size, ribbons: [Flow], place_of: [Size]) -> List<En
 pub fn divide(ribbons: [Flow], order: [Size]) -> List<List<End>> {
   claim result.size == order.size
   claim every arc, ends in result { accounts_for(ends, arc, ribbons) and is_gapless(ends) }
+
+  // Each ribbon has exactly one tail and one head on the wheel, on the two arcs that it joins.
+  claim every ribbon in ribbons { ribbon.from < result.size and ribbon.to < result.size }
+  claim every arc, ends in result { has_each_end_once(ends, arc, ribbons) }
 
   place_of = crossings.places(order)
   var divided = List<List<End>>()
