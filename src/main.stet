@@ -2,7 +2,7 @@
 import cli
 import io
 import system
-import ./crossings
+import ./crossings { tangle }
 import ./folding { Percent, Wheel }
 import ./ledger { Ledger }
 import ./ordering
@@ -79,6 +79,23 @@ fn write_picture(options: Options, svg: Str) {
 }
 
 fn run(options: Options) {
+  // What's drawn is the ledger that was read, folded at the limit that was asked for.
+  claim before picture.draw(shown, folded, _, _) {
+    any read_ledger(_) returned loaded {
+      shown == loaded and folded == folding.fold(loaded, options.fold_below)
+    }
+  }
+
+  // The order that's drawn is whole, unbroken, and no more tangled than the supplied one.
+  claim before picture.draw(_, folded, drawn, _) {
+    ordering.has_each_arc_once(drawn, folded.arcs)
+      and ordering.is_unbroken(drawn, folded.arcs)
+      and tangle(folded.ribbons, drawn) <= tangle(folded.ribbons, ordering.supplied_order(folded))
+      and (not options.keep_order or drawn == ordering.supplied_order(folded))
+  }
+
+  claim if succeeds { picture.draw.calls.size == 1 }
+
   supplied = read_ledger(options)
   wheel = folding.fold(supplied, options.fold_below)
   order = if options.keep_order {

@@ -2,14 +2,14 @@
 import ./crossings { tangle }
 import ./folding { Arc, Wheel }
 
-spec fn has_each_arc_once(order: [Size], arcs: [Arc]) -> Bool {
+pub spec fn has_each_arc_once(order: [Size], arcs: [Arc]) -> Bool {
   order.size == arcs.size
     and (every arc in order { arc < arcs.size })
     and (every arc in 0..arcs.size { order.has(arc) })
 }
 
 // Whatever lies between two arcs of one category has that category too.
-spec fn is_unbroken(order: [Size], arcs: [Arc]) -> Bool {
+pub spec fn is_unbroken(order: [Size], arcs: [Arc]) -> Bool {
   every last in 0..order.size {
     every middle in 0..last {
       every first in 0..middle {
