@@ -1,0 +1,151 @@
+"""Shared by the scripts: runs the built program, reads its SVG, and makes wheels that are hard to draw.
+
+A point is a complex number, with the wheel's center at 0.
+"""
+import cmath
+import csv
+import math
+import os
+import random
+import re
+import subprocess
+from pathlib import Path
+from xml.etree import ElementTree
+
+EXAMPLE = tuple(Path(__file__).resolve().parent.parent / "example" / name
+                for name in ["partners.csv", "flows.csv"])
+SLACK = 2e-4  # In radians. Coordinates are rounded to a hundredth of a pixel.
+
+
+def draw(partners, flows, *options):
+    run = subprocess.run([os.environ["PROGRAM"], partners, flows, *options],
+                         capture_output=True, check=True, encoding="utf-8")
+    supplied, drawn = re.search(r"(\d+) as supplied, (\d+) as drawn", run.stderr).groups()
+    return ElementTree.fromstring(run.stdout), int(supplied), int(drawn)
+
+
+def group(svg, name):
+    return svg.find(f".//*[@id='{name}']")
+
+
+def points_in(text):
+    return [complex(float(x), float(y)) for x, y in re.findall(r"(\S+),(\S+)", text)]
+
+
+def shapes(svg, name):
+    """Yields each path's tooltip, and its commands as (letter, points)."""
+    for path in group(svg, name):
+        yield path[0].text, [(letter, points_in(rest))
+                             for letter, rest in re.findall(r"([A-Z])([^A-Z]*)", path.get("d"))]
+
+
+def angle(point):
+    return math.atan2(point.real, -point.imag) % math.tau
+
+
+def polar(radius, turn):
+    return cmath.rect(radius, turn - math.pi / 2)
+
+
+class Band:
+    """An arc or a category's ring."""
+
+    def __init__(self, path, tip, commands):
+        self.name, _, self.totals = tip.split("\n")[0].partition(": ")
+        self.members = tip.split("\n")[1:] or [self.name]
+        self.color = path.get("fill")
+        first = commands[0][1][0]
+        corner = next(points[0] for letter, points in commands if letter == "L")
+        self.start, self.end = angle(first), angle(corner)
+        self.inner, self.outer = abs(corner), abs(first)
+
+
+def bands(svg, name):
+    return [Band(path, *shape) for path, shape in zip(group(svg, name), shapes(svg, name))]
+
+
+def ribbon_of(tip):
+    """Returns the names of the arcs that it leaves and reaches, and its points."""
+    source, target, digits = re.fullmatch(r"(.*) → (.*): (.*)", tip).groups()
+    return source, target, int(digits.replace(",", ""))
+
+
+def edges(commands):
+    """Returns the control points of a ribbon's two curves across the wheel."""
+    return [before[-1:] + points
+            for (_, before), (letter, points) in zip(commands, commands[1:]) if letter == "C"]
+
+
+def bezier(curve, steps):
+    a, b, c, d = curve
+    return [(1 - t)**3 * a + 3 * (1 - t)**2 * t * b + 3 * (1 - t) * t**2 * c + t**3 * d
+            for t in (step / steps for step in range(steps + 1))]
+
+
+def segments(points):
+    return list(zip(points, points[1:]))
+
+
+def lines_cross(first, second):
+    def separates(a, b, c, d):
+        return ((b - a).conjugate() * (c - a)).imag * ((b - a).conjugate() * (d - a)).imag < 0
+
+    others = segments(second)
+    return any(separates(*p, *q) and separates(*q, *p) for p in segments(first) for q in others)
+
+
+def write(name, header, rows):
+    with open(name, "w", newline="", encoding="utf-8") as file:
+        csv.writer(file).writerows([header.split(), *rows])
+    return name
+
+
+def read(name):
+    with open(name, newline="", encoding="utf-8") as file:
+        return list(csv.DictReader(file))
+
+
+def hard_wheels():
+    """Yields the arguments for each wheel, after printing its name to place any failure."""
+    def wheel(name, partners, flows, *options):
+        print(name, *options, flush=True)
+        return (write("partners.csv", "partner category", partners),
+                write("flows.csv", "from to points", flows), *options)
+
+    as_listed = ["--keep-order", "--fold-below", "0"]
+    for options in [[], as_listed]:
+        print("the example", *options, flush=True)
+        yield *EXAMPLE, *options
+
+    yield wheel("one partner", [("A", "X")], [("A", "A", 5)])
+
+    # Thin ribbons run beside the wide one, across it, from its own arcs and back along it.
+    six = list(zip("ABCDEF", "XXYYZZ"))
+    thin = [(a, b, 1) for a, b in "AB BA AC DA BC BE CF EF FD ED FA CC AA DD".split()]
+    for points in [10, 100, 10**4, 10**17]:
+        for ends in ["AD", "AB", "FA", "AA", "CC"]:
+            flows = [(*ends, points), *thin]
+            yield wheel(f"{points} points on {ends}", six, flows, *as_listed)
+
+    # A crowd of tiny arcs, some with no points, at each side of the wheel in turn.
+    crowd = [(f"Tiny {i}", "Crowd") for i in range(70)]
+    for share in [0, 25, 50, 75, 100]:
+        flows = [("Before", "Before", share * 1000 + 1), ("After", "After", (100 - share) * 1000 + 1)]
+        flows += [(f"Tiny {i}", f"Tiny {i * 7 % 70}", 1) for i in range(0, 70, 6)]
+        partners = [("Before", "First"), *crowd, ("After", "Last")]
+        yield wheel(f"a crowd at {share}%", partners, flows, *as_listed)
+
+    # The key takes several rows, and the page has to grow.
+    names = ["W" * 40, "Mmm & Www <Worldwide>", "ÅNGSTRÖM ÉCLAIR", "全日本空輸マイレージクラブ"]
+    names += [f"Grand Old Overseas Company {i}" for i in range(20)]
+    flows = [(name, names[i * 5 % 24], 1000 + i) for i, name in enumerate(names)]
+    yield wheel("long names", zip(names, names), flows)
+    yield wheel("a long title", six, thin, "--title", "Who Moved My Miles? " * 6 + "Q3")
+
+    for seed in range(20):
+        rng = random.Random(seed)
+        names = [f"P{i}" for i in range(rng.randrange(2, 25))]
+        partners = [(name, f"C{rng.randrange(5)}") for name in names]
+        flows = [(rng.choice(names), rng.choice(names), int(10 ** rng.uniform(0, 1 + seed % 6)))
+                 for _ in range(rng.randrange(1, 25))]
+        yield wheel(f"seed {seed}", partners, flows, *(as_listed if seed % 2 else []))
