@@ -38,15 +38,23 @@ type Drawing {
   shades: List<Color>,  // by arc
 }
 
-// The first categories' hues are picked by eye, and the rest are spaced by the golden angle.
+// The first ten categories' hues are picked by eye. Each further ten are the same ones, turned by a
+// different part of the smallest gap between them, so that they fall on none of the earlier ones.
 const hues = [255.0, 55.0, 165.0, 355.0, 305.0, 105.0, 210.0, 25.0, 135.0, 280.0]
+const smallest_hue_gap = 25.0
+const golden_fraction = 0.618034
 
 fn tint(category: Size, lightness: F64, chroma: F64) -> Color {
-  degrees = hues.get(category) else F64(category) * 137.5
+  turn = F64(category / hues.size) * golden_fraction
+  degrees = hues[category % hues.size] + (turn - turn.floor()) * smallest_hue_gap
   colors.oklab(lightness, chroma * degrees.to_radians().cos(), chroma * degrees.to_radians().sin())
 }
 
 fn category_color(category: Size) -> Color { tint(category, 0.6, 0.14) }
+
+test "no two of the first fifty categories share a color" {
+  expect Set.of(List.filled_by(50, category => "{category_color(category)}")).size == 50
+}
 
 // Neighbors get different shades of their category's hue, and a folded arc is grayer.
 fn arc_color(arc: Arc, place: Size) -> Color {
