@@ -4,35 +4,12 @@
 A ribbon cuts the wheel into two sides. Another ribbon crosses it if it's on both, and otherwise has
 to keep its whole outline to one.
 """
-import cmath
 import itertools
 import math
-import re
 from collections import defaultdict
 
-from wheels import (SLACK, angle, bands, bezier, draw, edges, group, hard_wheels, points_in, polar,
-                    ribbon_of, segments, shapes)
-
-STEPS = 48
-HAIR = 0.1  # In pixels. Neighbors share an edge, which is rounded, and is sampled in STEPS lines.
-
-
-def outline(path):
-    points = []
-    for letter, rest in re.findall(r"([A-Z])([^A-Z]*)", path.get("d")):
-        given = points_in(rest)
-        if letter == "C":
-            points += bezier(points[-1:] + given, STEPS)
-        elif letter == "A":
-            # It only follows the rim if it has the rim's radius, and goes clockwise the short way.
-            start, (radii, end) = points[-1], given
-            turn = cmath.phase(end / start)
-            assert abs(radii - abs(start) * (1 + 1j)) < HAIR
-            assert start == end or (rest.split()[1:4] == ["0", "0", "1"] and turn > -SLACK)
-            points += [start * cmath.rect(1, turn * step / 8) for step in range(1, 9)]
-        else:
-            points += given
-    return points
+from wheels import (HAIR, STEPS, angle, bands, bezier, draw, edges, group, hard_wheels, outline,
+                    polar, ribbon_of, segments, shapes)
 
 
 class Side:
@@ -66,6 +43,8 @@ class Ribbon:
         self.source, self.target, self.points = ribbon_of(tip)
         self.outline = outline(path)
         self.edges = edges(commands)
+        first, last = (at for at, (letter, _) in enumerate(commands) if letter == "C")
+        self.head = [points[-1] for _, points in commands[first:last]]
         # A loop has nothing inside it, and if it's thin enough, the whole wheel is outside it.
         self.sides = [Side(self.edges[0], 0), Side(self.edges[1], math.tau)]
 
@@ -77,13 +56,14 @@ class Ribbon:
 
 
 def check_point(ribbon, inner):
-    """It stays inside the arcs, and its head only reaches the rim at its middle."""
+    """It stays inside the arcs, and its head bends with the wheel, to a point at its middle."""
     rim = abs(ribbon.outline[0])
     assert inner - 3 < rim < inner and all(abs(point) < rim + HAIR for point in ribbon.outline)
     out, back = ribbon.edges
     assert abs(out[3]) < rim - 20 and abs(back[0]) < rim - 20, ribbon.tip
     middle = polar(rim, (angle(out[3]) + angle(back[0])) / 2)
-    assert any(abs(point - middle) < HAIR for point in ribbon.outline), ribbon.tip
+    assert any(abs(point - middle) < HAIR for point in ribbon.head), ribbon.tip
+    assert all(abs(a + b) / 2 > abs(out[3]) - HAIR for a, b in segments(ribbon.head)), ribbon.tip
 
 
 def check(*arguments):

@@ -5,25 +5,26 @@ import re
 import string
 import unicodedata
 
-from wheels import bands, draw, group, hard_wheels, lines_cross, points_in, polar, segments
+from wheels import HAIR, bands, draw, group, hard_wheels, lines_cross, points_in, polar, segments
 
 # Helvetica's widths, in thousandths of the font size. Arial's are the same.
 WIDTHS = {
     **dict.fromkeys(string.digits, 556),
-    **dict(zip(string.ascii_lowercase, [556, 556, 500, 556, 556, 278, 556, 556, 222, 222, 500, 222, 833,
-                                        556, 556, 556, 556, 333, 500, 278, 556, 500, 722, 500, 500, 500])),
-    **dict(zip(string.ascii_uppercase, [667, 667, 722, 722, 667, 611, 778, 722, 278, 500, 667, 556, 833,
-                                        722, 778, 667, 778, 722, 667, 611, 722, 667, 944, 667, 667, 611])),
+    **dict(zip(string.ascii_letters, [
+        556, 556, 500, 556, 556, 278, 556, 556, 222, 222, 500, 222, 833,
+        556, 556, 556, 556, 333, 500, 278, 556, 500, 722, 500, 500, 500,
+        667, 667, 722, 722, 667, 611, 778, 722, 278, 500, 667, 556, 833,
+        722, 778, 667, 778, 722, 667, 611, 722, 667, 944, 667, 667, 611], strict=True)),
     **dict.fromkeys(" .,", 278), **dict.fromkeys("()·", 333), **dict.fromkeys("<>?", 584),
     "&": 667, "\u2002": 500,
 }
 ASCENT, DESCENT = 0.93, 0.23  # With room for an accent on a capital.
-HAIR = 0.1  # In pixels.
 
 
 def width(text, size):
     """An accented letter is as wide as its base, and any other character is taken to be square."""
-    return sum(WIDTHS.get(unicodedata.normalize("NFD", char)[0], 1000) for char in text) * size / 1000
+    bases = [unicodedata.normalize("NFD", char)[0] for char in text]
+    return sum(WIDTHS.get(base, 1000) for base in bases) * size / 1000
 
 
 class Box:
@@ -110,7 +111,7 @@ def check(*arguments):
     for arc, leader, text in zip(arcs, leaders, labels[1::2], strict=True):
         start, end, box = leader.points[0], leader.points[-1], boxes[text]
         assert abs(start - polar(radius, (arc.start + arc.end) / 2)) < HAIR, arc.name
-        assert all(abs((a + b) / 2) > radius and abs(b) > radius for a, b in segments(leader.points))
+        assert all(min(abs(a + b) / 2, abs(b)) > radius for a, b in segments(leader.points))
         assert is_on_page(leader), arc.name
 
         # It stops just short of its own name, which runs away from the wheel.

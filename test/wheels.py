@@ -1,4 +1,4 @@
-"""Shared by the scripts: runs the built program, reads its SVG, and makes wheels that are hard to draw.
+"""For the scripts: runs the built program, reads its SVG, and makes wheels that are hard to draw.
 
 A point is a complex number, with the wheel's center at 0.
 """
@@ -15,6 +15,8 @@ from xml.etree import ElementTree
 EXAMPLE = tuple(Path(__file__).resolve().parent.parent / "example" / name
                 for name in ["partners.csv", "flows.csv"])
 SLACK = 2e-4  # In radians. Coordinates are rounded to a hundredth of a pixel.
+STEPS = 48  # A curve is followed in this many lines.
+HAIR = 0.1  # In pixels. It allows for both of those.
 
 
 def draw(partners, flows, *options):
@@ -47,6 +49,25 @@ def polar(radius, turn):
     return cmath.rect(radius, turn - math.pi / 2)
 
 
+def outline(path):
+    """Returns points along the path. Its circular parts have to be centered on the wheel."""
+    points = []
+    for letter, rest in re.findall(r"([A-Z])([^A-Z]*)", path.get("d")):
+        given = points_in(rest)
+        if letter == "C":
+            points += bezier(points[-1:] + given, STEPS)
+        elif letter == "A":
+            # If the flags don't say to go the short way around our center, SVG picks another one.
+            start, (radii, end) = points[-1], given
+            turn, (_, is_large, sweep) = cmath.phase(end / start), rest.split()[1:4]
+            assert abs(radii - abs(start) * (1 + 1j)) < HAIR and abs(abs(end) - abs(start)) < HAIR
+            assert is_large == "0" and (turn if sweep == "1" else -turn) > -SLACK
+            points += [start * cmath.rect(1, turn * step / 8) for step in range(1, 9)]
+        else:
+            points += given
+    return points
+
+
 class Band:
     """An arc or a category's ring."""
 
@@ -58,6 +79,8 @@ class Band:
         corner = next(points[0] for letter, points in commands if letter == "L")
         self.start, self.end = angle(first), angle(corner)
         self.inner, self.outer = abs(corner), abs(first)
+        assert all(self.start - SLACK < angle(point) < self.end + SLACK for point in outline(path))
+        assert abs(outline(path)[-1] - polar(self.inner, self.start)) < HAIR
 
 
 def bands(svg, name):
@@ -130,10 +153,16 @@ def hard_wheels():
     # A crowd of tiny arcs, some with no points, at each side of the wheel in turn.
     crowd = [(f"Tiny {i}", "Crowd") for i in range(70)]
     for share in [0, 25, 50, 75, 100]:
-        flows = [("Before", "Before", share * 1000 + 1), ("After", "After", (100 - share) * 1000 + 1)]
+        before = share * 1000 + 1
+        flows = [("Before", "Before", before), ("After", "After", 100_002 - before)]
         flows += [(f"Tiny {i}", f"Tiny {i * 7 % 70}", 1) for i in range(0, 70, 6)]
         partners = [("Before", "First"), *crowd, ("After", "Last")]
         yield wheel(f"a crowd at {share}%", partners, flows, *as_listed)
+
+    # There are enough names for the wheel to grow.
+    partners = [(f"P{i}", f"C{i % 7}") for i in range(300)]
+    flows = [(f"P{i}", f"P{i * 11 % 300}", 1 + i) for i in range(0, 300, 9)]
+    yield wheel("300 partners", partners, flows, "--fold-below", "0")
 
     # The key takes several rows, and the page has to grow.
     names = ["W" * 40, "Mmm & Www <Worldwide>", "ÅNGSTRÖM ÉCLAIR", "全日本空輸マイレージクラブ"]
