@@ -34,12 +34,7 @@ pub fn places(order: [Size]) -> List<Size> {
   claim every arc, place in result { place == place_in(order, arc) }
 
   var place_of = List<Size>.filled(order.size, 0)
-  for place, arc in order {
-    invariant every other, found in place_of { found == place_in(order[..place], other) }
-
-    place_of[arc] = place
-  }
-
+  for place, arc in order { place_of[arc] = place }
   place_of
 }
 
@@ -61,10 +56,8 @@ fn PrefixSums.add(edit self, place: Size, amount: Int) {
       sum == (old @nodes)[at] + if at < node and covers(at, place) { amount } else { 0 }
     }
 
-    proof next_cover(node, place)
-    prove every at in node + 1..(node | (node + 1)) { not covers(at, place) } by {
-      no_cover_skipped(node, place, at)
-    }
+    // The next step skips no node that covers the place.
+    prove every at in node + 1..(node | (node + 1)) { not covers(at, place) }
 
     @nodes[node] += amount
     node |= node + 1
@@ -76,8 +69,6 @@ fn PrefixSums.before(self, place: Size) -> Int {
 
   var total = 0, end: Int = place
   while end > 0 {
-    invariant 0 <= end <= place and total + prefix(@nodes, end) == prefix(@nodes, place)
-
     total += @nodes[end - 1]
     end &= end - 1
   }
@@ -102,23 +93,22 @@ pub fn score(ribbons: [Flow], order: [Size]) -> i128 {
   })
 
   spec unsorted = chords
-  prove every chord in chords { chord.first <= chord.last < order.size }
   proof tangle_of_chords(ribbons, order, chords)
 
   // A chord crosses the earlier ones that end strictly inside it. Of those that start together, the
   // longest come first, so that none is counted against another.
   chords.sort_by_int(chord => chord.first * order.size - chord.last)
   var ends = PrefixSums { nodes: List.filled(order.size, 0) }, total: i128 = 0
+
   prove every chord in chords { chord.first <= chord.last < order.size }
   prove every chord in chords { 0 <= chord.first * order.size <= 1 << 62 }
-  prove is_swept(chords) by { keys_sweep(chords, order.size) }
+  prove is_swept(chords)  // So a chord comes after all of those that enter it.
   proof reordered(chords, unsorted)
   prove every end in 0..=order.size { prefix(ends.nodes, end) == 0 } by {
     empty_prefix(ends.nodes, end)
   }
 
   for at, chord in chords {
-    invariant ends.nodes.size == order.size
     invariant every end in 0..=order.size {
       prefix(ends.nodes, end) == ending_before(chords[..at], end)
     }

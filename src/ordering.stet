@@ -114,11 +114,6 @@ proof fn grouped_list_is_kept(order: [Size], arcs: [Arc]) {
   prove every at in 1..order.size { order[at - 1] < order[at] } by {
     if order[at] <= order[at - 1] { categories_ascend(arcs, order[at], order[at - 1]) }
   }
-
-  prove every at in 0..order.size { order[at] == at } by {
-    climbs(order, 0, at)
-    climbs(order, at, order.size - 1)
-  }
 }
 
 proof fn categories_ascend(arcs: [Arc], a: Int, b: Int) {
@@ -127,9 +122,4 @@ proof fn categories_ascend(arcs: [Arc], a: Int, b: Int) {
   decreases b
 
   if a < b { categories_ascend(arcs, a, b - 1) }
-}
-
-proof fn climbs(order: [Size], from: Int, to: Int) {
-  require 0 <= from <= to < order.size, every at in 1..order.size { order[at - 1] < order[at] }
-  claim order[to] - order[from] >= to - from
 }

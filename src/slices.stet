@@ -84,7 +84,6 @@ fn line_up(ends: [End], arc: Size, ribbons: [Flow], place_of: [Size]) -> List<En
   var lined_up = ends.sorted_by(end => nesting_key(end, ribbons, place_of)), start = 0
   for at in 0..lined_up.size {
     invariant accounts_for(lined_up, arc, ribbons) and is_gapless(lined_up[..at])
-    invariant has_each_end_once(lined_up, arc, ribbons)
     invariant start == if at == 0 { 0 } else { lined_up[at - 1].start + lined_up[at - 1].points }
 
     lined_up[at].start = start

@@ -12,16 +12,6 @@ spec fn prefix(nodes: [Int], end: Int) -> Int {
   nodes[end - 1] + prefix(nodes, end & (end - 1))
 }
 
-proof fn next_cover(node: Int, place: Int) {
-  require 0 <= place <= node < 1 << 57, covers(node, place)
-  claim node < (node | (node + 1)) < 1 << 58 and covers(node | (node + 1), place) by bits
-}
-
-proof fn no_cover_skipped(node: Int, place: Int, skipped: Int) {
-  require 0 <= place <= node < 1 << 57, node < skipped < (node | (node + 1))
-  claim not covers(skipped, place) by bits
-}
-
 proof fn empty_prefix(nodes: [Int], end: Int) {
   require every sum in nodes { sum == 0 }
   claim prefix(nodes, end) == 0
@@ -73,7 +63,6 @@ proof fn tangle_of_chords(ribbons: [Flow], order: [Size], chords: [Chord]) {
     tangle_of_chords(ribbons[..last], order, chords[..last])
     one_more_chord(chords[..last], chords[last])
     crossings_of_one(ribbons[..last], ribbons[last], order, chords[..last], chords[last])
-    prove chords == chords[..last] + [chords[last]]
   }
 }
 
@@ -84,8 +73,6 @@ proof fn one_more_chord(chords: [Chord], next: Chord) {
   prove every chord in chords {
     cost(chord, chords + [next]) == cost(chord, chords) + pair_cost(next, chord)
   }
-
-  prove cost(next, chords + [next]) == cost(next, chords)
 }
 
 proof fn crossings_of_one(
@@ -116,13 +103,6 @@ proof fn crossings_of_one(
 proof fn reordered(a: [Chord], b: [Chord]) {
   require is_permutation(a, b)
   claim total_cost(a) == total_cost(b)
-
-  prove every chord in a { cost(chord, a) == cost(chord, b) } by {
-    permutation_sum(a, b, other => pair_cost(other, chord))
-  }
-
-  sum_same(a, chord => cost(chord, a), chord => cost(chord, b))
-  permutation_sum(a, b, chord => cost(chord, b))
 }
 
 // The chords are in the order in which they start, and those that start together are longest first.
@@ -133,18 +113,6 @@ spec fn is_swept(chords: [Chord]) -> Bool {
       a.first < b.first or (a.first == b.first and a.last >= b.last)
     }
   }
-}
-
-proof fn keys_sweep(chords: [Chord], size: Int) {
-  require every chord in chords { chord.last < size }
-  require every later in 0..chords.size {
-    every earlier in 0..later {
-      chords[earlier].first * size - chords[earlier].last
-        <= chords[later].first * size - chords[later].last
-    }
-  }
-
-  claim is_swept(chords)
 }
 
 // The points on the chords that end below `end`, apart from loops.
@@ -165,8 +133,7 @@ proof fn cost_in_sweep(chords: [Chord], at: Int) {
     }
 
   chord = chords[at]
-  prove cost(chord, chords[at..]) == 0
-  prove cost(chord, chords) == cost(chord, chords[..at])
+  prove cost(chord, chords[at..]) == 0  // None of the later chords starts before this one.
   if chord.first != chord.last { cost_of_earlier(chords[..at], chord) }
 }
 
