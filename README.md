@@ -40,22 +40,41 @@ order, and on a wheel with hundreds of arcs it stops after a few seconds' work. 
 gives the same picture.
 
 ## What's proved, and what's tested
-Proved, for every run that finishes:
-- Every partner is in exactly one arc, of its own category. Only partners below the limit are folded.
-- Folding loses no points. The points from one arc to another are all that their partners sent that
-  way.
-- Counted in whole points, each arc is divided among its ribbons' ends with no gap or overlap. They
-  add up to its outgoing and its incoming points, and each is as wide as its ribbon.
-- The order has every arc once, and every category is unbroken, whatever the search proposes.
+The proofs start from the partners and flows that were read, and stop at whole points, before anything
+becomes an angle or SVG. They cover every run that finishes, and don't rule out a crash.
+
+Proved:
+- **Folding.** Every partner is in exactly one arc, of its own category. Only partners below the limit
+  are folded, and all of a category's partners that are below it share one arc.
+- **Ribbons.** No points are lost. The points from one arc to another are all that their partners sent
+  that way, on at most one ribbon, and no ribbon is empty.
+- **Dividing an arc.** Each ribbon has exactly one tail, on the arc that it leaves, and one head, on
+  the arc that it reaches. Both are as wide as the ribbon, and an arc's ends follow each other with no
+  gap or overlap, adding up to its outgoing and its incoming points.
+- **The score** is the sum, over each pair of ribbons whose four arcs alternate around the wheel, of
+  the product of their points.
+- **The supplied order** takes the categories as they first appear, and each one's arcs as their first
+  partners are listed. A list that doesn't mix its categories isn't rearranged.
+- **The order** that's handed to the drawing code, with that folded wheel, has every arc once and
+  every category unbroken, whatever the search proposes. With `--keep-order` it's the supplied one.
 
 Checked on every run: the search's order is scored against the supplied one, and only used if it's
-better. It's proved that a worse one can't get past that check.
+better. It's proved that a worse one can't get past that check to the drawing code.
 
 Only tested:
-- Reading the files, and gathering a mixed list into the supplied order.
-- That the score counts the right crossings, against a plain count of every pair.
+- Reading the files and the options, printing the summary, and saving the picture.
 - How well the search does, against every possible order of some small wheels.
-- Turning points into angles and SVG. test/picture.py measures the finished picture, and on the
-  example it checks that the ribbons cross just where the score says.
-- That names and leaders keep clear of each other and of the wheel. The page's width comes from an
-  estimate of the names' widths, since the viewer picks the font.
+- That the ends on one arc are in an order that adds no crossing.
+- The picture. The scripts in test/ measure the built program's SVG, on the example and on some 50
+  other wheels. Those have very wide ribbons, large loops, crowds of tiny arcs, long names or random
+  flows.
+
+| Script | What it checks in the picture |
+|-|-|
+| picture.py | The arcs and the ribbons' ends match the input, at one scale. |
+| crossings.py | Two ribbons' outlines overlap just where the score counts a crossing, to a tenth of a pixel. Heads are pointed. |
+| names.py | No text touches another, a leader, the wheel or the page's edge. Each leader runs from the middle of its arc to that arc's name and totals, and crosses no other. |
+| colors.py | A ribbon has the color of the arc that it leaves. A ring covers just its category's arcs, and the key shows the rings' colors. |
+
+names.py sizes text as Helvetica or Arial would. The viewer picks the font, and the picture only
+estimates widths, so in a much wider one a name could run off the page, or into the next in the key.
