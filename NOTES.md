@@ -30,8 +30,7 @@
 - A partner with no points that isn't folded keeps its name, on a hairline arc.
 - If the search only ties with the supplied order, the supplied order is drawn.
 - The first category that's listed always starts at the top.
-- A ribbon has the color of the arc that it leaves. Arcs are shades of their category's hue, and
-  neighbors differ.
+- A ribbon has the color of the arc that it leaves. Arcs are shades of their category's hue.
 - A thin ring joins each category's arcs, and the key shows the rings' colors, in the listed order.
   No two of the first fifty categories share a color, though beyond ten they start to look alike.
 - `--out` refuses to overwrite either input.
