@@ -39,6 +39,22 @@ test "--keep-order leaves the tangle" with scenarios {
   })
 }
 
+test "a list that ends in its first category isn't tangled by drawing it" with scenarios {
+  with_tool(() => {
+    // Each partner only sends to the next, so nothing crosses as they're listed.
+    var partners = "partner,category\n", flows = "from,to,points\n"
+    for at in 0..30 {
+      partners.add("P{at},{if 10 <= at < 20 { "Hotels" } else { "Airlines" }}\n")
+      flows.add("P{at},P{(at + 1) % 30},1\n")
+    }
+
+    write_file("p", partners)
+    write_file("f", flows)
+    summary = run_command(each("p f", "p f --keep-order")).stderr
+    expect summary.ends_with(" 0 as supplied, 0 as drawn\n")
+  })
+}
+
 test "--fold-below takes a percentage" with scenarios {
   with_tool(() => {
     expect run_command("p f --fold-below 0.25").stderr.contains("5 on 5 arcs")
