@@ -94,6 +94,13 @@ fn run(options: Options) {
       and (not options.keep_order or drawn == ordering.supplied_order(folded))
   }
 
+  // Nor is it more tangled than the list as it's written, if that keeps its categories unbroken.
+  claim before picture.draw(_, folded, drawn, _) {
+    if ordering.is_unbroken_as_listed(folded.arcs) {
+      tangle(folded.ribbons, drawn) <= ordering.listed_tangle(folded)
+    }
+  }
+
   claim if succeeds { picture.draw.calls.size == 1 }
 
   supplied = read_ledger(options)

@@ -21,6 +21,26 @@ pub spec fn is_unbroken(order: [Size], arcs: [Arc]) -> Bool {
   }
 }
 
+// The list's two ends meet on the wheel, so a category that has others between two of its arcs is
+// still in one piece if it has all the rest.
+pub spec fn is_unbroken_as_listed(arcs: [Arc]) -> Bool {
+  every last in 0..arcs.size {
+    every middle in 0..last {
+      every first in 0..middle {
+        category = arcs[first].category
+        if arcs[last].category == category and arcs[middle].category != category {
+          every at in 0..arcs.size { first < at < last or arcs[at].category == category }
+        }
+      }
+    }
+  }
+}
+
+// The score of the list just as it's written.
+pub spec fn listed_tangle(wheel: Wheel) -> Int {
+  tangle(wheel.ribbons, List<Size>.filled_by(wheel.arcs.size, arc => arc))
+}
+
 spec fn first_arc_of(arcs: [Arc], category: Int) -> Int {
   arcs.find_where(arc => arc.category == category) else arcs.size
 }
