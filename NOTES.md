@@ -4,7 +4,8 @@
 - **What is "the supplied order" if the partner list mixes its categories?** No wheel with unbroken
   categories can follow such a list, and the list as written may score better than all of them, so
   the spec's two promises can't both hold. Unbroken categories win: the supplied order takes the
-  categories as they first appear, and each one's partners as they're listed.
+  categories as they first appear, and each one's partners as they're listed. A list that only ends in
+  the category that it starts with isn't mixed, since its ends meet on the wheel.
 - **Is the supplied order scored before or after folding?** After, so that both scores are of the
   same ribbons. A folded arc stands where the first of its partners was listed.
 

@@ -29,7 +29,8 @@ the picture can't be written.
 Two CSV files in UTF-8, each with a header. Other columns are ignored.
 
 - **Partners** has `partner` and `category`. Its rows are the supplied order, clockwise from the top.
-  If they mix categories, each category is first gathered behind its first partner.
+  A list may end in the category that it starts with, and is then turned so that this category starts
+  at the top. If it mixes categories in any other way, each is first gathered behind its first partner.
 - **Flows** has `from`, `to` and `points`. Points are whole numbers, in digits only, and add up to at
   most 10^18. Rows with the same `from` and `to` are added together.
 
@@ -53,8 +54,9 @@ Proved:
   gap or overlap, adding up to its outgoing and its incoming points.
 - **The score** is the sum, over each pair of ribbons whose four arcs alternate around the wheel, of
   the product of their points.
-- **The supplied order** takes the categories as they first appear, and each one's arcs as their first
-  partners are listed. A list that doesn't mix its categories isn't rearranged.
+- **The supplied order** has each arc where its first partner is listed. If that keeps the categories
+  unbroken around the wheel, it's at most turned, and keeps its score. Otherwise it takes the categories
+  as they first appear, and each one's arcs as they're listed.
 - **The order** that's handed to the drawing code, with that folded wheel, has every arc once and
   every category unbroken, whatever the search proposes. With `--keep-order` it's the supplied one.
 

@@ -1,6 +1,9 @@
 // Decides the order of the arcs. Its rules hold whatever order is proposed to it.
-import ./crossings { tangle }
+part proofs/ordering
+
+import ./crossings { cross, place_in, tangle }
 import ./folding { Arc, Wheel }
+import ./ledger { Flow }
 
 pub spec fn has_each_arc_once(order: [Size], arcs: [Arc]) -> Bool {
   order.size == arcs.size
@@ -70,6 +73,23 @@ spec fn is_listed_order(order: [Size]) -> Bool {
   every place, arc in order { arc == place }
 }
 
+// The list ends in the category that it starts with, and has others in between.
+spec fn wraps_around(arcs: [Arc]) -> Bool {
+  (any arc in arcs { arc.category != arcs[0].category })
+    and arcs[arcs.size - 1].category == arcs[0].category
+}
+
+// The arcs go around as they're listed, starting from any one of them.
+spec fn is_turned_list(order: [Size]) -> Bool {
+  every place, arc in order {
+    arc == order[0] + place or arc == order[0] + place - order.size
+  }
+}
+
+spec fn joins_its_arcs(ribbons: [Flow], arcs: [Arc]) -> Bool {
+  every ribbon in ribbons { ribbon.from < arcs.size and ribbon.to < arcs.size }
+}
+
 // Follows `wanted`, except that each category's arcs are brought up behind its first.
 fn gather(arcs: [Arc], wanted: [Size]) -> List<Size> {
   claim has_each_arc_once(result, arcs) and is_unbroken(result, arcs)
@@ -100,16 +120,76 @@ fn gather(arcs: [Arc], wanted: [Size]) -> List<Size> {
   })
 }
 
+fn has_whole_categories(order: [Size], arcs: [Arc]) -> Bool {
+  proved require every arc in order { arc < arcs.size }
+  claim result == is_unbroken(order, arcs)
+
+  var seen = Set<Size>()
+  for place, arc in order {
+    invariant is_unbroken(order[..place], arcs)
+    invariant every done in 0..place { seen.has(arcs[order[done]].category) }
+    invariant every category in seen {
+      any done in 0..place { arcs[order[done]].category == category }
+    }
+
+    category = arcs[arc].category
+    if place > 0 and arcs[order[place - 1]].category == category { continue }
+    if not seen.add(category) { return false }
+  }
+
+  true
+}
+
+// If the list ends in its first category and mixes no others, it only has to be turned, until that
+// category's last arcs come before its first.
+fn turn_list(arcs: [Arc]) -> List<Size>? {
+  claim (result is not none) == (is_unbroken_as_listed(arcs) and wraps_around(arcs))
+  claim if result is some(order) {
+    has_each_arc_once(order, arcs)
+      and is_unbroken(order, arcs)
+      and is_turned_list(order)
+      and arcs[order[0]].category == arcs[0].category
+  }
+
+  start = (try arcs.find_last_where(arc => arc.category != arcs[0].category)) + 1
+  if start == arcs.size { return none }
+  order = List<Size>.filled_by(arcs.size, place => {
+    if start + place < arcs.size { start + place } else { start + place - arcs.size }
+  })
+
+  proof turned_list_has_each_arc(order, arcs)
+  proof turning_joins_the_ends(order, arcs)
+  if has_whole_categories(order, arcs) { order } else { none }
+}
+
 pub fn supplied_order(wheel: Wheel) -> List<Size> {
   claim has_each_arc_once(result, wheel.arcs) and is_unbroken(result, wheel.arcs)
-  claim follows_list(result, wheel.arcs)
+  claim if is_unbroken_as_listed(wheel.arcs) and wraps_around(wheel.arcs) {
+    is_turned_list(result) and wheel.arcs[result[0]].category == wheel.arcs[0].category
+  } else {
+    follows_list(result, wheel.arcs)
+  }
 
   // A list that doesn't mix its categories isn't rearranged at all.
   claim if is_grouped(wheel.arcs) { is_listed_order(result) } by {
+    if wraps_around(wheel.arcs) { grouped_list_does_not_wrap(wheel.arcs) }
     grouped_list_is_kept(result, wheel.arcs)
   }
 
-  gather(wheel.arcs, List<Size>.filled_by(wheel.arcs.size, arc => arc))
+  // Any list that's an unbroken wheel already keeps its score.
+  claim if is_unbroken_as_listed(wheel.arcs) and joins_its_arcs(wheel.ribbons, wheel.arcs) {
+    tangle(wheel.ribbons, result) == listed_tangle(wheel)
+  } by {
+    if not wraps_around(wheel.arcs) {
+      unwrapped_list_is_grouped(wheel.arcs)
+      grouped_list_is_kept(result, wheel.arcs)
+    }
+
+    listed = List<Size>.filled_by(wheel.arcs.size, arc => arc)
+    turning_keeps_tangle(wheel.ribbons, wheel.arcs, result, listed)
+  }
+
+  turn_list(wheel.arcs) else gather(wheel.arcs, List<Size>.filled_by(wheel.arcs.size, arc => arc))
 }
 
 // The supplied order wins a tie, so that the wheel is only rearranged for a reason.
@@ -125,21 +205,4 @@ pub fn choose(wheel: Wheel, proposal: [Size]) -> List<Size> {
   } else {
     supplied
   }
-}
-
-proof fn grouped_list_is_kept(order: [Size], arcs: [Arc]) {
-  require has_each_arc_once(order, arcs), follows_list(order, arcs), is_grouped(arcs)
-  claim is_listed_order(order)
-
-  prove every at in 1..order.size { order[at - 1] < order[at] } by {
-    if order[at] <= order[at - 1] { categories_ascend(arcs, order[at], order[at - 1]) }
-  }
-}
-
-proof fn categories_ascend(arcs: [Arc], a: Int, b: Int) {
-  require is_grouped(arcs), 0 <= a <= b < arcs.size
-  claim first_arc_of(arcs, arcs[a].category) <= first_arc_of(arcs, arcs[b].category)
-  decreases b
-
-  if a < b { categories_ascend(arcs, a, b - 1) }
 }

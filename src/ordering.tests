@@ -9,6 +9,12 @@ test "the supplied order is kept as it is, unless it mixes categories" {
   expect supplied_order(wheel_of([0, 1, 0, 2, 1], [])) == [0, 2, 1, 4, 3]
 }
 
+test "a list that ends in its first category is turned, unless it mixes others" {
+  expect supplied_order(wheel_of([0, 0, 1, 2, 0, 0], [])) == [4, 5, 0, 1, 2, 3]
+  expect supplied_order(wheel_of([0, 1, 2, 1, 0], [])) == [0, 4, 1, 3, 2]
+  expect supplied_order(wheel_of([0, 1, 0, 2, 0], [])) == [0, 2, 4, 1, 3]
+}
+
 test "a folded arc stands where the first of its partners was listed" {
   supplied = ledger.parse(
     "partner,category\nHut,Hotel\nSky,Air\nInn,Hotel\nJet,Air\nSpa,Hotel\n",

@@ -8,6 +8,16 @@ from wheels import (EXAMPLE, SLACK, angle, bands, bezier, draw, edges, hard_whee
                     read, ribbon_of, shapes, write)
 
 
+def supplied_order(category_of):
+    """Takes the arcs as listed, each with its category's number, and turns or else gathers them."""
+    arcs = list(category_of)
+    for start in range(len(arcs)):
+        turned = arcs[start:] + arcs[:start]
+        if turned == sorted(turned, key=category_of.get):
+            return turned
+    return sorted(arcs, key=category_of.get)
+
+
 def check(partners, flows, *options, count_crossings=False):
     svg, supplied_score, drawn_score = draw(partners, flows, *options)
     assert drawn_score <= supplied_score
@@ -28,8 +38,8 @@ def check(partners, flows, *options, count_crossings=False):
     listed = list(dict.fromkeys(category_of.values()))
     assert categories[0] == listed[0]
     if "--keep-order" in options:
-        gathered = sorted(category_of, key=lambda partner: listed.index(category_of[partner]))
-        assert list(spans) == list(dict.fromkeys(arc_of[partner] for partner in gathered))
+        assert list(spans) == supplied_order({arc_of[partner]: listed.index(category)
+                                              for partner, category in category_of.items()})
 
     expected = Counter()
     for row in read(flows):

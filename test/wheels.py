@@ -150,6 +150,8 @@ def hard_wheels():
             flows = [(*ends, points), *thin]
             yield wheel(f"{points} points on {ends}", six, flows, *as_listed)
 
+    yield wheel("a list that ends in its first category", zip("ABCDEF", "XYYZXX"), thin, *as_listed)
+
     # A crowd of tiny arcs, some with no points, at each side of the wheel in turn.
     crowd = [(f"Tiny {i}", "Crowd") for i in range(70)]
     for share in [0, 25, 50, 75, 100]:

@@ -1,0 +1,74 @@
+// Why a list whose categories are unbroken is at most turned, and keeps its score.
+part of ordering
+
+proof fn grouped_list_is_kept(order: [Size], arcs: [Arc]) {
+  require has_each_arc_once(order, arcs), follows_list(order, arcs), is_grouped(arcs)
+  claim is_listed_order(order)
+
+  prove every at in 1..order.size { order[at - 1] < order[at] } by {
+    if order[at] <= order[at - 1] { categories_ascend(arcs, order[at], order[at - 1]) }
+  }
+}
+
+proof fn categories_ascend(arcs: [Arc], a: Int, b: Int) {
+  require is_grouped(arcs), 0 <= a <= b < arcs.size
+  claim first_arc_of(arcs, arcs[a].category) <= first_arc_of(arcs, arcs[b].category)
+  decreases b
+
+  if a < b { categories_ascend(arcs, a, b - 1) }
+}
+
+proof fn grouped_list_does_not_wrap(arcs: [Arc]) {
+  require is_grouped(arcs)
+  claim not wraps_around(arcs)
+
+  if wraps_around(arcs) {
+    prove every at in 0..arcs.size { arcs[at].category == arcs[0].category } by {
+      categories_ascend(arcs, at, arcs.size - 1)
+    }
+  }
+}
+
+proof fn unwrapped_list_is_grouped(arcs: [Arc]) {
+  require is_unbroken_as_listed(arcs), not wraps_around(arcs)
+  claim is_grouped(arcs)
+}
+
+proof fn turning_keeps_tangle(ribbons: [Flow], arcs: [Arc], turned: [Size], listed: [Size]) {
+  require joins_its_arcs(ribbons, arcs), has_each_arc_once(turned, arcs), is_turned_list(turned)
+  require listed.size == arcs.size, is_listed_order(listed)
+  claim tangle(ribbons, turned) == tangle(ribbons, listed)
+  decreases ribbons.size
+
+  if ribbons.last() is some(last) {
+    earlier = ribbons[..ribbons.size - 1]
+    turning_keeps_tangle(earlier, arcs, turned, listed)
+    prove every arc in 0..arcs.size {
+      place_in(listed, arc) == arc
+        and place_in(turned, arc) == arc - turned[0] + if arc < turned[0] { arcs.size } else { 0 }
+    }
+
+    prove every other in earlier { cross(last, other, turned) == cross(last, other, listed) }
+  }
+}
+
+spec fn turned_place(order: [Size], arc: Int) -> Int {
+  arc - order[0] + if arc < order[0] { order.size } else { 0 }
+}
+
+proof fn turned_list_has_each_arc(order: [Size], arcs: [Arc]) {
+  require order.size == arcs.size, is_turned_list(order), every arc in order { arc < arcs.size }
+  claim every arc in 0..arcs.size { order[turned_place(order, arc)] == arc }
+  claim has_each_arc_once(order, arcs)
+
+  prove every arc in 0..arcs.size { order[turned_place(order, arc)] == arc }
+}
+
+proof fn turning_joins_the_ends(order: [Size], arcs: [Arc]) {
+  require has_each_arc_once(order, arcs), is_turned_list(order), order.size > 0, order[0] > 0
+  require arcs[order[0] - 1].category != arcs[0].category
+  require every at in order[0]..arcs.size { arcs[at].category == arcs[0].category }
+  claim is_unbroken(order, arcs) == is_unbroken_as_listed(arcs)
+
+  turned_list_has_each_arc(order, arcs)
+}
