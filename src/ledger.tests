@@ -24,6 +24,16 @@ test "reads what a spreadsheet exports" {
   expect ledger.flows == [Flow { from: 1, to: 0, points: 7 }]
 }
 
+test "other columns and blank rows don't get a list refused" {
+  partners_csv = each(
+    "partner,category,note,Note\nSky,Air,a,b\n",
+    "partner;category;Notes, if any, go, here\nSky;Air;a, b\n",
+    ",\npartner,category\nSky,Air\n",
+    "partner,category\nSky,Air\n \n",
+  )
+  expect problem(partners_csv, "from,to,points\nSky,Sky,1\n") == "accepted"
+}
+
 test "refuses a bad list of partners" {
   expect problem("", "") == `partners: the header has no "partner" column`
   expect problem("{two_partners}sky,Shops\n", "") == `partners: line 4: "sky" is listed twice`
