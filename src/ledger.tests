@@ -1,3 +1,6 @@
+import random
+import ./samples { Sample }
+
 const two_partners = "partner,category\nSky,Airlines\nInn,Hotels\n"
 
 fn problem(partners_csv: Str, flows_csv: Str) -> Text {
@@ -32,6 +35,46 @@ test "other columns and blank rows don't get a list refused" {
     "partner,category\nSky,Air\n \n",
   )
   expect problem(partners_csv, "from,to,points\nSky,Sky,1\n") == "accepted"
+}
+
+// Writes the table with any separator, its columns shuffled among others, and blank rows anywhere.
+fn cluttered(rows: [List<Text>], edit rng: random.Rng) -> Text {
+  separator = [",", ";", "\t", "|"][rng.below(4)]
+  clutter = ["", " ", "Note", "note", "a, b, c, d", "a;b;c;d", "a|b|c|d", "a\tb\tc", "\"a\"\nb"]
+  var columns = List.filled_by(rows[0].size + rng.below(4), column => column), text = ""
+  rng.shuffle(edit columns)
+  for row in rows {
+    while rng.below(4) == 0 {
+      text.add("{" ".repeat(rng.below(2))}{separator.repeat(rng.below(5))}\n")
+    }
+
+    var cells = List<Text>()
+    for column in columns {
+      cell = if column < row.size { row[column][..] } else { clutter[rng.below(clutter.size)] }
+      is_quoted = cell.contains(separator) or cell.contains("\"")
+      cells.push(if is_quoted { "\"{cell.replace("\"", "\"\"")}\"" } else { "{cell}" })
+    }
+
+    text.add("{cells.join(separator)}\n")
+  }
+
+  text
+}
+
+test "every partner and flow is read, whatever else is in the files" (sample: Sample, seed: u32) {
+  written = sample.ledger()
+  var partners: List<List<Text>> = [["partner", "category"]]
+  for partner in written.partners {
+    partners.push([partner.name, written.categories[partner.category]])
+  }
+
+  var flows: List<List<Text>> = [["from", "to", "points"]], rng = random.new(seed)
+  for flow in written.flows { flows.push(["P{flow.from}", "P{flow.to}", "{flow.points}"]) }
+
+  ledger = parse(cluttered(partners, edit rng), cluttered(flows, edit rng))
+  expect ledger.partners.map(p => [p.name, ledger.categories[p.category]].join(" "))
+    == partners[1..].map(row => row.join(" "))
+  expect ledger.flows == written.flows
 }
 
 test "refuses a bad list of partners" {
