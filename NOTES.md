@@ -21,7 +21,9 @@
 
 ## Other rules that a user would notice
 - Headers and names match whatever their case or surrounding spaces, and are shown as first listed.
-- Cells may be separated by commas, semicolons, tabs or bars. Rows of empty cells are skipped.
+- Cells may be separated by commas, semicolons, tabs or bars. Blank rows are skipped, even before the
+  header. Any other row has to have as many cells as the header.
+- A header that has one of the needed columns twice is refused.
 - A partner that's listed twice, a flow with an unlisted partner, and flows with no points at all are
   refused. Nothing is drawn or saved then.
 - Points that go both ways make two ribbons, and are never netted.

@@ -26,25 +26,57 @@ fn Source.error_at(self, line: Int, problem: Str) -> InputError {
   InputError { source: self, message: "line {line}: {problem}" }
 }
 
+// Moves to the next row that isn't blank. Spreadsheets write a blank row as a row of empty cells.
+fn next_row(edit reader: csv.Reader) -> Bool {
+  while reader.next() {
+    if reader.row.any(cell => not unicode.trim(cell).is_empty()) { return true }
+  }
+
+  false
+}
+
+fn read_header(edit reader: csv.Reader) -> List<Text> {
+  if next_row(edit reader) { reader.row.map(name => unicode.name_key(name)) } else { [] }
+}
+
+// Other columns can mislead a guess, so the right separator is the one that finds our columns.
+fn find_separator(text: Str, columns: [Str]) -> csv.Separator {
+  guess = csv.guess_separator(text)
+  candidates: [csv.Separator; 5] = [guess, ',', ';', '\t', '|']
+  for separator in candidates {
+    var reader = csv.reader(text, separator)
+    header = read_header(edit reader) catch _ { continue }
+    if columns.all(column => header.any(name => name == column)) { return separator }
+  }
+
+  guess
+}
+
 fn each_row(source: Source, text: Str, columns: [Str], visit: fn(Row) fails InputError) {
   {
-    var reader = csv.named_reader(text, csv.guess_separator(text))
-    reader.rename_columns(name => unicode.name_key(name))
+    var reader = csv.reader(text, find_separator(text, columns))
+    header = read_header(edit reader)
     var indexes = List<Int>()
     for column in columns {
-      index = reader.names.find_where(name => name == column)
+      index = header.find_where(name => name == column)
         else fail InputError { source, message: "the header has no \"{column}\" column" }
+      if header.count(name => name == column) > 1 {
+        fail source.error_at(reader.line, "the header has more than one \"{column}\" column")
+      }
+
       indexes.push(index)
     }
 
-    while reader.next() {
-      // Spreadsheets write a blank row as a row of empty cells.
-      if reader.row.all(cell => unicode.trim(cell).is_empty()) { continue }
+    while next_row(edit reader) {
+      if reader.row.size != header.size {
+        fail csv.ParseError { line: reader.line, kind: :wrong_cell_count }
+      }
+
       var cells = List<Text>()
       for index in indexes {
         cell = unicode.trim(reader.row[index])
         if cell.is_empty() {
-          fail source.error_at(reader.line, "the \"{reader.names[index]}\" cell is empty")
+          fail source.error_at(reader.line, "the \"{header[index]}\" cell is empty")
         }
 
         cells.push(cell)

@@ -85,6 +85,9 @@ test "refuses a bad list of partners" {
 }
 
 test "refuses bad flows" {
+  expect problem(two_partners, ",\nfrom,to,points,Points\nSky,Inn,1,2\n")
+    == `flows: line 2: the header has more than one "points" column`
+  expect problem(two_partners, "from;to\n") == `flows: the header has no "points" column`
   expect flow_problem("Sky,Spa,1") == `flows: line 2: "Spa" isn't in the list of partners`
   expect flow_problem("Sky,Inn,0") == "flows: no points move between partners"
   expect flow_problem("Sky,Inn,1,200").starts_with("flows: line 2: ")
