@@ -64,7 +64,7 @@ def check_reading_order(partners, flows):
     """Whichever way a name runs, it stays in one piece, and all else reads from left to right."""
     names = {"".join(filter(is_visible, name)) for partner in partners for name in partner}
     name_or_letter = "|".join([*map(re.escape, sorted(names, key=len, reverse=True)), "."])
-    for letters in lay_out(partners, flows, "--keep-order"):
+    for letters in lay_out(partners, flows, "--keep-order", "--fold-below", "0.01"):
         text = "".join(letter.char for letter in letters)
         pieces = [letters[piece.start():piece.end()] for piece in re.finditer(name_or_letter, text)]
         for a, b in segments(pieces):
@@ -76,3 +76,14 @@ if not shutil.which("chromium"):
     sys.exit()
 
 check_reading_order([("אל על", "Airlines"), ("طيران", "Airlines")], [("אל על", "طيران", 600)])
+
+# Letters from all over the right-to-left scripts, and names with the invisible marks that set a
+# direction, closed or not. Each sends points to the next, and a last pair is folded.
+backward = [char for char in map(chr, range(sys.maxunicode))
+            if unicodedata.bidirectional(char) in ["R", "AL"] and unicodedata.category(char) == "Lo"]
+names = [char * 2 for char in backward[::25]] + ["7 مطار", "שוק 24", "Spa (ספא)", "٢٤", "٧٧"]
+for mark in "\u061c\u200f\u202a\u202b\u202c\u202d\u202e\u2066\u2067\u2068\u2069":
+    names += [f"Q{ord(mark)}{mark}", f"{mark}ש{ord(mark)}ש"]
+for side in [names, names[::-1]]:
+    partners = [("Hut", "מלונות"), ("Pod", "מלונות")] + [(name, "Rest") for name in side]
+    check_reading_order(partners, [("Hut", side[0], 1)] + [(*ends, 600) for ends in segments(side)])
