@@ -30,6 +30,7 @@
 - Points from a partner to itself, or between partners that were folded together, are a loop. They
   count as both outgoing and incoming.
 - A folded arc is named like "Other Hotels (3)". A category's only minor partner keeps its own name.
+- A name or title in a right-to-left script reads that way, and the text around it from left to right.
 - A partner with no points that isn't folded keeps its name, on a hairline arc.
 - If the search only ties with the supplied order, the supplied order is drawn.
 - The first category that's listed always starts at the top.

@@ -77,6 +77,7 @@ Only tested:
 | crossings.py | Two ribbons' outlines overlap just where the score counts a crossing, to a tenth of a pixel. Heads are pointed. |
 | names.py | No text touches another, a leader, the wheel or the page's edge. Each leader runs from the middle of its arc to that arc's name and totals, and crosses no other. |
 | colors.py | A ribbon has the color of the arc that it leaves. A ring covers just its category's arcs, and the key shows the rings' colors. |
+| browser.py | In Chromium, a right-to-left name doesn't reorder its label or a tooltip. It's skipped where there's no Chromium. |
 
 names.py sizes text as Helvetica or Arial would. The viewer picks the font, and the picture only
 estimates widths, so in a much wider one a name could run off the page, or into the next in the key.

@@ -16,6 +16,31 @@ pub fn width(text: Str, font_size: F64) -> F64 {
   ems * font_size
 }
 
+// Unicode's blocks for right-to-left scripts, and its marks that change the direction of text.
+fn may_turn_text(char: Char) -> Bool {
+  char is '\u{590}'..='\u{8ff}' | '\u{fb1d}'..='\u{fdff}' | '\u{fe70}'..='\u{feff}'
+    or char is '\u{10800}'..='\u{10fff}' | '\u{1e800}'..='\u{1efff}'
+    or char is '\u{200f}' | '\u{202a}'..='\u{202e}'
+    or is_isolate_mark(char)
+}
+
+fn is_isolate_mark(char: Char) -> Bool { char is '\u{2066}'..='\u{2069}' }
+
+// A viewer moves the numbers and arrows beside a right-to-left name, unless the name is between
+// these two invisible marks. Any of its own are dropped, since they could pair up with ours.
+pub fn isolated(name: Str) -> Text {
+  if not name.chars.any(char => may_turn_text(char)) { return name }
+  var text = "\u{2068}"
+  for char in name.chars {
+    if not is_isolate_mark(char) { text.push_char(char) }
+  }
+
+  text + "\u{2069}"
+}
+
+expect isolated("Café") == "Café"
+expect isolated("\u{2069}\u{5d0}") == "\u{2068}\u{5d0}\u{2069}"
+
 // Rounds to three digits, as in 12.3M. Thousands of trillions get more.
 pub fn short_count(points: Int) -> Text {
   if points < 1000 { return "{points}" }

@@ -6,7 +6,7 @@ import ./crossings
 import ./folding { Arc, Wheel }
 import ./labels { Label }
 import ./ledger { Ledger }
-import ./lettering
+import ./lettering { isolated }
 import ./shapes { number }
 import ./slices { End, points_going }
 
@@ -63,8 +63,8 @@ fn arc_color(arc: Arc, place: Size) -> Color {
 }
 
 fn arc_name(supplied: Ledger, arc: Arc) -> Text {
-  if arc.partners is [only] { return supplied.partners[only].name }
-  "Other {supplied.categories[arc.category]} ({arc.partners.size})"
+  if arc.partners is [only] { return isolated(supplied.partners[only].name) }
+  "Other {isolated(supplied.categories[arc.category])} ({arc.partners.size})"
 }
 
 // A wide ribbon needs a long tip to look pointed. All tips are as long as the widest one needs,
@@ -116,7 +116,7 @@ fn Drawing.arc(self, arc: Size) -> Html {
   var tip = "{@names[arc]}: {outgoing} out, {incoming} in"
   partners = @wheel.arcs[arc].partners
   if partners.size > 1 {
-    for partner in partners { tip.add("\n{@supplied.partners[partner].name}") }
+    for partner in partners { tip.add("\n{isolated(@supplied.partners[partner].name)}") }
   }
 
   "<path d=\"{path}\" fill=\"{color}\" stroke=\"{color}\"><title>{tip}</title></path>\n"
@@ -129,7 +129,7 @@ fn Drawing.category_rings(self) -> List<Html> {
     category = @wheel.arcs[arcs[0]].category
     span = Span { start: @angles.arcs[arcs[0]].start, end: @angles.arcs[arcs[arcs.size - 1]].end }
     path = shapes.band(span, @rim + category_inner, @rim + category_outer)
-    name = @supplied.categories[category]
+    name = isolated(@supplied.categories[category])
     rings.push(
       "<path d=\"{path}\" fill=\"{category_color(category)}\"><title>{name}</title></path>\n"
     )
@@ -188,7 +188,7 @@ fn Drawing.key(self, top: F64, max_width: F64) -> (List<Html>, F64) {
       entries.push("""
         <g transform="translate({number(x)} {number(y)})">
         <rect width="12" height="12" rx="2" fill="{category_color(category)}"/>
-        <text x="18" y="11">{@supplied.categories[category]}</text></g>
+        <text x="18" y="11">{isolated(@supplied.categories[category])}</text></g>
 
         """)
       x += widths[category]
@@ -225,7 +225,7 @@ pub fn draw(supplied: Ledger, wheel: Wheel, order: [Size], title: Str) -> Text {
   (width, height) = (number(2.0 * (reach + margin)), number(explanation_y + margin - page_top))
   svg: Html = """
     <svg xmlns="http://www.w3.org/2000/svg" width="{width}" height="{height}" viewBox="{x} {y} {width} {height}">
-    <title>{title}</title>
+    <title>{isolated(title)}</title>
     <rect x="{x}" y="{y}" width="{width}" height="{height}" fill="#fff"/>
     <g id="ribbons" fill-opacity="0.66" stroke-width="0.4" stroke-linejoin="round">
     {drawing.ribbons()}</g>
@@ -234,7 +234,7 @@ pub fn draw(supplied: Ledger, wheel: Wheel, order: [Size], title: Str) -> Text {
     <g id="categories">
     {drawing.category_rings()}</g>
     <g font-family="Helvetica, Arial, sans-serif" font-size="{name_size}" fill="#223">
-    <text y="{number(title_y)}" text-anchor="middle" font-size="{title_size}">{title}</text>
+    <text y="{number(title_y)}" text-anchor="middle" font-size="{title_size}">{isolated(title)}</text>
     <g id="names">
     {order.map(arc => drawing.label(arc, placed[arc]))}</g>
     <g id="key">
