@@ -171,6 +171,7 @@ def hard_wheels():
     names += [f"Grand Old Overseas Company {i}" for i in range(20)]
     flows = [(name, names[i * 5 % 24], 1000 + i) for i, name in enumerate(names)]
     yield wheel("long names", zip(names, names), flows)
+    yield wheel("wide letters", [("A", "Ю" * 20), ("B", "Hotels")], [("A", "B", 1)])
     yield wheel("a long title", six, thin, "--title", "Who Moved My Miles? " * 6 + "Q3")
 
     for seed in range(20):
