@@ -1,6 +1,7 @@
 #!/usr/bin/env python3
 """Checks the picture's text as a real browser lays it out."""
 import html
+import itertools
 import json
 import os
 import re
@@ -14,46 +15,52 @@ from pathlib import Path
 from wheels import HAIR, segments, write
 
 # A tooltip can't be measured, so its first line is laid out as one more text.
-MEASURE = """
-function measure(text) {
-  const letters = [], range = new Range(), nodes = document.createTreeWalker(text, NodeFilter.SHOW_TEXT)
-  for (let node; node = nodes.nextNode();) {
-    let at = 0
-    for (const char of node.data) {
-      range.setStart(node, at)
-      range.setEnd(node, at += char.length)
-      const box = range.getBoundingClientRect()
-      letters.push([char, box.left, box.right])
-    }
+MEASURE_LETTERS = """svg => {
+  for (const tip of svg.querySelectorAll("path title")) {
+    const text = svg.appendChild(document.createElementNS(svg.namespaceURI, "text"))
+    text.textContent = tip.textContent.split("\\n")[0]
   }
-  return letters
-}
+  return [...svg.querySelectorAll("text")].map(text => {
+    const letters = [], range = new Range()
+    const nodes = document.createTreeWalker(text, NodeFilter.SHOW_TEXT)
+    for (let node; node = nodes.nextNode();) {
+      let at = 0
+      for (const char of node.data) {
+        range.setStart(node, at)
+        range.setEnd(node, at += char.length)
+        letters.push([char, range.getBoundingClientRect().left])
+      }
+    }
+    return letters
+  })
+}"""
 
-const svg = new DOMParser().parseFromString(source, "image/svg+xml").documentElement
-document.body.append(svg)
-for (const tip of svg.querySelectorAll("path title")) {
-  const text = svg.appendChild(document.createElementNS(svg.namespaceURI, "text"))
-  text.textContent = tip.textContent.split("\\n")[0]
-}
-document.body.textContent = JSON.stringify([...svg.querySelectorAll("text")].map(measure))
-"""
+# The page comes first, and then all that's written on it.
+MEASURE_BOXES = """svg => [svg, ...svg.querySelectorAll("text, #key rect")].map(element => {
+  const box = element.getBoundingClientRect()
+  return [element.textContent, box.left, box.right, box.top, box.bottom]
+})"""
 
-Letter = namedtuple("Letter", "char left right")
+Letter = namedtuple("Letter", "char left")
+Box = namedtuple("Box", "text left right top bottom")
 
 
-def lay_out(partners, flows, *options):
-    """Returns the letters of each text and each tooltip, in the order in which they're written."""
+def lay_out(measure, partners, flows, *options):
+    """Draws the wheel, and returns what the JavaScript function `measure` makes of it."""
     files = [write("partners.csv", "partner category", partners),
              write("flows.csv", "from to points", flows)]
-    svg = subprocess.run([os.environ["PROGRAM"], *files, *options],
+    svg = subprocess.run([os.environ["PROGRAM"], *files, "--keep-order", *options],
                          capture_output=True, check=True, encoding="utf-8").stdout
     page = Path("page.html").resolve()
-    page.write_text(f"<body><script>const source = {json.dumps(svg)}\n{MEASURE}</script>")
+    page.write_text(f"""<body><script>
+      const file = new DOMParser().parseFromString({json.dumps(svg)}, "image/svg+xml")
+      const svg = document.body.appendChild(file.documentElement)
+      document.body.textContent = JSON.stringify(({measure})(svg))
+    </script>""")
     dump = subprocess.run(
         ["chromium", "--headless", "--no-sandbox", "--user-data-dir=profile", "--dump-dom",
          page.as_uri()], capture_output=True, check=True, encoding="utf-8", timeout=120).stdout
-    texts = json.loads(html.unescape(re.search("<body>(.*)</body>", dump, re.DOTALL)[1]))
-    return [[Letter(*letter) for letter in text if is_visible(letter[0])] for text in texts]
+    return json.loads(html.unescape(re.search("<body>(.*)</body>", dump, re.DOTALL)[1]))
 
 
 def is_visible(char):
@@ -64,11 +71,22 @@ def check_reading_order(partners, flows):
     """Whichever way a name runs, it stays in one piece, and all else reads from left to right."""
     names = {"".join(filter(is_visible, name)) for partner in partners for name in partner}
     name_or_letter = "|".join([*map(re.escape, sorted(names, key=len, reverse=True)), "."])
-    for letters in lay_out(partners, flows, "--keep-order", "--fold-below", "0.01"):
+    for measured in lay_out(MEASURE_LETTERS, partners, flows, "--fold-below", "0.01"):
+        letters = [Letter(char, left) for char, left in measured if is_visible(char)]
         text = "".join(letter.char for letter in letters)
         pieces = [letters[piece.start():piece.end()] for piece in re.finditer(name_or_letter, text)]
         for a, b in segments(pieces):
             assert max(x.left for x in a) < min(x.left for x in b) + HAIR, f"{text} is jumbled"
+
+
+def check_room(partners, flows, *options):
+    """Everything that's written is on the page, and clear of the rest."""
+    page, *boxes = (Box(*box) for box in lay_out(MEASURE_BOXES, partners, flows, *options))
+    for box in boxes:
+        assert page.left < box.left and box.right < page.right, f"{box.text} is off the page"
+    for a, b in itertools.combinations(boxes, 2):
+        assert not (a.left < b.right and b.left < a.right and a.top < b.bottom and b.top < a.bottom
+                    ), f"{a.text} is over {b.text or 'a color in the key'}"
 
 
 if not shutil.which("chromium"):
@@ -87,3 +105,15 @@ for mark in "\u061c\u200f\u202a\u202b\u202c\u202d\u202e\u2066\u2067\u2068\u2069"
 for side in [names, names[::-1]]:
     partners = [("Hut", "מלונות"), ("Pod", "מלונות")] + [(name, "Rest") for name in side]
     check_reading_order(partners, [("Hut", side[0], 1)] + [(*ends, 600) for ends in segments(side)])
+
+# A run of each Latin, Greek and Cyrillic letter and common sign, as a partner and as a category.
+# Capitals get a longer run, since names match whatever their case.
+codes = [*range(0x21, 0x180), *range(0x386, 0x3cf), *range(0x400, 0x460), *range(0x490, 0x500)]
+runs = {}
+for char in [*map(chr, codes), *"–—…№™€"]:
+    if unicodedata.category(char)[0] in "LNPS":
+        run = char * (40 + char.isupper())
+        runs.setdefault(unicodedata.normalize("NFC", run.casefold()), run)
+names = list(runs.values())
+check_room(zip(names, names), [(name, name, 1) for name in names])
+check_room([("A", "X")], [("A", "A", 1)], "--title", "ЖЮЩŒ" * 20)
