@@ -77,7 +77,8 @@ Only tested:
 | crossings.py | Two ribbons' outlines overlap just where the score counts a crossing, to a tenth of a pixel. Heads are pointed. |
 | names.py | No text touches another, a leader, the wheel or the page's edge. Each leader runs from the middle of its arc to that arc's name and totals, and crosses no other. |
 | colors.py | A ribbon has the color of the arc that it leaves. A ring covers just its category's arcs, and the key shows the rings' colors. |
-| browser.py | In Chromium, a right-to-left name doesn't reorder its label or a tooltip. It's skipped where there's no Chromium. |
+| browser.py | In Chromium, a right-to-left name doesn't reorder its label or a tooltip, and names of any Latin, Greek or Cyrillic letter in use stay on the page and clear of each other. It's skipped where there's no Chromium. |
 
 names.py sizes text as Helvetica or Arial would. The viewer picks the font, and the picture only
-estimates widths, so in a much wider one a name could run off the page, or into the next in the key.
+estimates widths. So in a much wider font, or if it's full of signs that are wider than Ю, a name
+could run off the page, or into the next in the key.

@@ -9,7 +9,8 @@ pub fn width(text: Str, font_size: F64) -> F64 {
       ' ' | '.' | ',' | 'i' | 'l' => 0.35
       'M' | 'W' | 'm' | 'w' | '@' | '%' => 1.05
       'a'..='z' | '0'..='9' => 0.64
-      else => if unicode.char_width(char) == 2 { 1.3 } else { 0.85 }
+      '!'..='~' => 0.85
+      else => if unicode.char_width(char) == 2 { 1.3 } else { 1.1 }
     }
   }
 
