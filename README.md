@@ -51,7 +51,8 @@ Proved:
   that way, on at most one ribbon, and no ribbon is empty.
 - **Dividing an arc.** Each ribbon has exactly one tail, on the arc that it leaves, and one head, on
   the arc that it reaches. Both are as wide as the ribbon, and an arc's ends follow each other with no
-  gap or overlap, adding up to its outgoing and its incoming points.
+  gap or overlap, adding up to its outgoing and its incoming points. Those are the ends that the
+  drawing code turns into angles.
 - **The score** is the sum, over each pair of ribbons whose four arcs alternate around the wheel, of
   the product of their points.
 - **The supplied order** has each arc where its first partner is listed. If that keeps the categories

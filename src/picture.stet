@@ -201,6 +201,13 @@ fn Drawing.key(self, top: F64, max_width: F64) -> (List<Html>, F64) {
 }
 
 pub fn draw(supplied: Ledger, wheel: Wheel, order: [Size], title: Str) -> Text {
+  // What becomes angles is this wheel, in this order, with its arcs exactly divided.
+  claim before angles.measure(measured, around, divided) {
+    measured == wheel and around == order and divided == slices.divide(wheel.ribbons, order)
+  }
+
+  claim angles.measure.calls.size == 1
+
   drawing = Drawing.new(supplied, wheel, order)
   radius = drawing.rim + category_outer
   placed = labels.place(drawing.angles.arcs.map(span => span.middle()), radius)
