@@ -6,8 +6,17 @@
   the spec's two promises can't both hold. Unbroken categories win: the supplied order takes the
   categories as they first appear, and each one's partners as they're listed. A list that only ends in
   the category that it starts with isn't mixed, since its ends meet on the wheel.
+  - So six partners in the categories X Y Z X Y Z, each sending a point to the next, score 0 as
+    written, but the summary says "5 as supplied, 3 as drawn, down 40.0%". The alternatives are to
+    refuse such a list, or to print its score as written too.
 - **Is the supplied order scored before or after folding?** After, so that both scores are of the
   same ribbons. A folded arc stands where the first of its partners was listed.
+  - Folding can force a crossing, as when three major partners all trade with each other and each has
+    a minor partner of its own beside it. That list scores 0 unfolded, and more in every folded order.
+    The alternative is not to fold where that raises the score.
+- **Should names that only look alike be one name?** "Car hire" with one space and with two are
+  different categories, though the key shows them alike. A partner may also be called "Other Hotels
+  (2)", like a folded arc. The alternatives are to match the first pair, and to refuse the second.
 
 ## Rules that must always hold
 1. Each partner's arc is exactly divided among its incoming and outgoing points, with no gap and no

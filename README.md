@@ -23,7 +23,7 @@ In a browser, hover over a ribbon or an arc for its exact points, and for who wa
 | `--keep-order` | Draw the supplied order, for comparison. |
 
 It exits with 1 for a mistake in the data, 2 for a bad option or a file that can't be read, and 3 if
-the picture can't be written.
+the picture can't be written. A closed pipe ends it quietly, with 141.
 
 ## Input
 Two CSV files in UTF-8, each with a header. Other columns are ignored.
@@ -62,7 +62,9 @@ Proved:
   every category unbroken, whatever the search proposes. With `--keep-order` it's the supplied one.
 
 Checked on every run: the search's order is scored against the supplied one, and only used if it's
-better. It's proved that a worse one can't get past that check to the drawing code.
+better. It's proved that a worse one can't get past that check to the drawing code. Both are orders
+of the folded wheel with unbroken categories. The list itself may score better if it mixes its
+categories, or before it's folded, which NOTES.md asks about.
 
 Only tested:
 - Reading the files and the options, printing the summary, and saving the picture.
