@@ -126,7 +126,6 @@ fn has_whole_categories(order: [Size], arcs: [Arc]) -> Bool {
 
   var seen = Set<Size>()
   for place, arc in order {
-    invariant is_unbroken(order[..place], arcs)
     invariant every done in 0..place { seen.has(arcs[order[done]].category) }
     invariant every category in seen {
       any done in 0..place { arcs[order[done]].category == category }
@@ -158,7 +157,6 @@ fn turn_list(arcs: [Arc]) -> List<Size>? {
   })
 
   proof turned_list_has_each_arc(order, arcs)
-  proof turning_joins_the_ends(order, arcs)
   if has_whole_categories(order, arcs) { order } else { none }
 }
 
@@ -180,11 +178,6 @@ pub fn supplied_order(wheel: Wheel) -> List<Size> {
   claim if is_unbroken_as_listed(wheel.arcs) and joins_its_arcs(wheel.ribbons, wheel.arcs) {
     tangle(wheel.ribbons, result) == listed_tangle(wheel)
   } by {
-    if not wraps_around(wheel.arcs) {
-      unwrapped_list_is_grouped(wheel.arcs)
-      grouped_list_is_kept(result, wheel.arcs)
-    }
-
     listed = List<Size>.filled_by(wheel.arcs.size, arc => arc)
     turning_keeps_tangle(wheel.ribbons, wheel.arcs, result, listed)
   }

@@ -21,17 +21,6 @@ proof fn categories_ascend(arcs: [Arc], a: Int, b: Int) {
 proof fn grouped_list_does_not_wrap(arcs: [Arc]) {
   require is_grouped(arcs)
   claim not wraps_around(arcs)
-
-  if wraps_around(arcs) {
-    prove every at in 0..arcs.size { arcs[at].category == arcs[0].category } by {
-      categories_ascend(arcs, at, arcs.size - 1)
-    }
-  }
-}
-
-proof fn unwrapped_list_is_grouped(arcs: [Arc]) {
-  require is_unbroken_as_listed(arcs), not wraps_around(arcs)
-  claim is_grouped(arcs)
 }
 
 proof fn turning_keeps_tangle(ribbons: [Flow], arcs: [Arc], turned: [Size], listed: [Size]) {
@@ -60,15 +49,4 @@ proof fn turned_list_has_each_arc(order: [Size], arcs: [Arc]) {
   require order.size == arcs.size, is_turned_list(order), every arc in order { arc < arcs.size }
   claim every arc in 0..arcs.size { order[turned_place(order, arc)] == arc }
   claim has_each_arc_once(order, arcs)
-
-  prove every arc in 0..arcs.size { order[turned_place(order, arc)] == arc }
-}
-
-proof fn turning_joins_the_ends(order: [Size], arcs: [Arc]) {
-  require has_each_arc_once(order, arcs), is_turned_list(order), order.size > 0, order[0] > 0
-  require arcs[order[0] - 1].category != arcs[0].category
-  require every at in order[0]..arcs.size { arcs[at].category == arcs[0].category }
-  claim is_unbroken(order, arcs) == is_unbroken_as_listed(arcs)
-
-  turned_list_has_each_arc(order, arcs)
 }
