@@ -64,7 +64,7 @@ Proved:
 Checked on every run: the search's order is scored against the supplied one, and only used if it's
 better. It's proved that a worse one can't get past that check to the drawing code. Both are orders
 of the folded wheel with unbroken categories. The list itself may score better if it mixes its
-categories, or before it's folded, which NOTES.md asks about.
+categories, or before it's folded.
 
 Only tested:
 - Reading the files and the options, printing the summary, and saving the picture.

@@ -55,6 +55,28 @@ test "a list that ends in its first category isn't tangled by drawing it" with s
   })
 }
 
+test "minor partners are folded even where that forces a crossing" with scenarios {
+  with_tool(() => {
+    // A, B and C all trade with each other, and each has a minor partner of its own beside it.
+    write_file("p", "partner,category\nA,X\nAx,X\nB,X\nBx,X\nC,X\nCx,X\n")
+    write_file("f", "from,to,points\nA,B,1000\nB,C,1000\nC,A,1000\nA,Ax,1\nB,Bx,1\nC,Cx,1\n")
+    expect run_command("p f --fold-below 0").stderr
+      .ends_with("6 on 6 arcs\nScore:    0 as supplied, 0 as drawn\n")
+    expect run_command("p f").stderr
+      .ends_with("6 on 4 arcs\nScore:    1000 as supplied, 1000 as drawn\n")
+  })
+}
+
+test "a partner may have the name of a folded arc" with scenarios {
+  with_tool(() => {
+    write_file("p", partners_csv.replace("Inn", "Other Hotels (2)"))
+    write_file("f", flows_csv.replace("Inn", "Other Hotels (2)"))
+    svg = run_command("p f").stdout
+    expect svg.contains("<title>Other Hotels (2): 0 out, 600 in</title>")
+    expect svg.contains("<title>Other Hotels (2): 0 out, 10 in\nSpa\nHut</title>")
+  })
+}
+
 test "--fold-below takes a percentage" with scenarios {
   with_tool(() => {
     expect run_command("p f --fold-below 0.25").stderr.contains("5 on 5 arcs")
