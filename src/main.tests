@@ -94,6 +94,79 @@ test "a mistake in the data names its file and line" with scenarios {
   })
 }
 
+test "a category is one, however its words are spaced" with scenarios {
+  with_tool(() => {
+    write_file(
+      "p",
+      """
+        partner,category
+        Avis,Car hire
+        Sky Air,Airlines
+        Hertz,Car  hire
+        Sixt,Car\u{a0}hire
+        Inn,Hotels
+        Europcar,Car hire
+        """,
+    )
+    write_file(
+      "f",
+      """
+        from,to,points
+        Avis,Sky Air,10
+        Hertz,Sky Air,10
+        Sixt,Sky Air,10
+        Europcar,Inn,10
+        Inn,Sky Air,500
+        """,
+    )
+    drawn = run_command("p f --fold-below 5")
+    expect drawn.stderr.starts_with("Points:   540 in 3 ribbons\nPartners: 6 on 3 arcs\n")
+    expect drawn.stdout.contains("Other Car hire (4): 40 out, 0 in\nAvis\nHertz\nSixt\nEuropcar<")
+    expect drawn.stdout.count("hire</text>") == 1
+  })
+}
+
+test "a flow finds its partner, however its words are spaced" with scenarios {
+  with_tool(() => {
+    write_file("p", "partner,category\nSky Air,Airlines\nGrand  Inn,Hotels\n")
+    write_file(
+      "f",
+      """
+        from,to,points
+        Grand Inn,Sky\u{a0}Air,1
+        grand inn,SKY   AIR,20
+        Grand Inn,"Sky\nAir",300
+        Grand\tInn,Sky \u{a0}Air,4000
+        """,
+    )
+    drawn = run_command("p f")
+    expect drawn.stderr.starts_with("Points:   4,321 in 1 ribbon\nPartners: 2 on 2 arcs\n")
+    expect drawn.stdout.contains("<title>Grand  Inn → Sky Air: 4,321</title>")
+  })
+}
+
+test "a partner that's listed again with other spacing is refused" with scenarios {
+  with_tool(() => {
+    write_file("p", "partner,category\nSky Air,Airlines\nInn,Hotels\nsky  air,Airlines\n")
+    write_file("f", "from,to,points\nSky Air,Inn,5\n")
+    expect run_command("p f") == CommandResult {
+      exit_code: 1,
+      stderr: "chordwheel: p: line 4: \"sky  air\" is listed twice\n",
+    }
+  })
+}
+
+test "a name without its space is another name" with scenarios {
+  with_tool(() => {
+    write_file("p", "partner,category\nSky Air,Airlines\nInn,Hotels\n")
+    write_file("f", "from,to,points\nInn,Sky Air,5\nInn,SkyAir,5\n")
+    expect run_command("p f") == CommandResult {
+      exit_code: 1,
+      stderr: "chordwheel: f: line 3: \"SkyAir\" isn't in the list of partners\n",
+    }
+  })
+}
+
 test "a missing file or operand exits with 2" with scenarios {
   with_tool(() => {
     expect run_command("x f")
