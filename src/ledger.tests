@@ -51,7 +51,7 @@ fn cluttered(rows: [List<Text>], edit rng: random.Rng) -> Text {
     var cells = List<Text>()
     for column in columns {
       cell = if column < row.size { row[column][..] } else { clutter[rng.below(clutter.size)] }
-      is_quoted = cell.contains(separator) or cell.contains("\"")
+      is_quoted = cell.contains(separator) or cell.chars.any(char => char is '"' | '\n' | '\r')
       cells.push(if is_quoted { "\"{cell.replace("\"", "\"\"")}\"" } else { "{cell}" })
     }
 
@@ -75,6 +75,91 @@ test "every partner and flow is read, whatever else is in the files" (sample: Sa
   expect ledger.partners.map(p => [p.name, ledger.categories[p.category]].join(" "))
     == partners[1..].map(row => row.join(" "))
   expect ledger.flows == written.flows
+}
+
+// These are all different names, though many of them look alike.
+const look_alikes: List<Text> = [
+  "sky air",
+  "skyair",
+  "sky-air",
+  "sky\u{200b}air",
+  "sky\u{feff}air",
+  "air sky",
+  "sky",
+  "sky air inn",
+  "sky airinn",
+  "skyair inn",
+  "café inn",
+  "cafe inn",
+]
+
+// All of Unicode's white space.
+const spaces = "\t\n\u{b}\u{c}\r \u{85}\u{a0}\u{1680}\u{2028}\u{2029}\u{202f}\u{205f}\u{3000}"
+  + "\u{2000}\u{2001}\u{2002}\u{2003}\u{2004}\u{2005}\u{2006}\u{2007}\u{2008}\u{2009}\u{200a}"
+
+// Writes each letter in either case, and each space as any run of white space.
+fn respelled(name: Str, edit rng: random.Rng) -> Text {
+  choices = spaces.char_list()
+  var text = ""
+  for char in name.chars {
+    if char == ' ' {
+      for _ in 0..=rng.below(3) { text.push_char(choices[rng.below(choices.size)]) }
+    } else {
+      text.push_char(if rng.below(2) == 0 { char } else { unicode.upper_char(char) })
+    }
+  }
+
+  text
+}
+
+test "names match just if they have the same words, and are kept as first listed" (
+  sample: Sample,
+  seed: u32,
+) {
+  var rng = random.new(seed), names = copy look_alikes
+  rng.shuffle(edit names)
+
+  var expected = Ledger { categories: [], partners: [], flows: sample.ledger().flows }
+  var partners: List<List<Text>> = [["partner", "category"]], met = List<Int>()
+  for index, category in sample.categories {
+    row = [respelled(names[index], edit rng), respelled(names[category], edit rng)]
+    partners.push([row[0], row[1]])
+    if not met.has(category) {
+      met.push(category)
+      expected.categories.push(row[1])
+    }
+
+    position = met.find(category) else panic("the category was met")
+    expected.partners.push(Partner { name: row[0], category: position })
+  }
+
+  var flows: List<List<Text>> = [["from", "to", "points"]]
+  for flow in expected.flows {
+    from = respelled(names[flow.from], edit rng)
+    flows.push([from, respelled(names[flow.to], edit rng), "{flow.points}"])
+  }
+
+  expect parse(cluttered(partners, edit rng), cluttered(flows, edit rng)) == expected
+}
+
+test "only a name with the same words is listed twice, and a refusal quotes its cell" (seed: u32) {
+  var rng = random.new(seed)
+  for name in look_alikes {
+    listed = "partner,category\n\"{respelled(name, edit rng)}\",Airlines\n"
+    line = listed.count("\n") + 1
+    for other in look_alikes {
+      cell = "\"{respelled(other, edit rng)}\""
+      flows_csv = "from,to,points\n{cell},{cell},1\n"
+      (as_partner, as_flow) = if other == name {
+        ("partners: line {line}: {cell} is listed twice", "accepted")
+      } else {
+        ("accepted", "flows: line 2: {cell} isn't in the list of partners")
+      }
+
+      expect problem("{listed}{cell},Hotels\n", flows_csv) == as_partner
+      expect problem(listed, flows_csv) == as_flow
+    }
+  }
 }
 
 test "refuses a bad list of partners" {
