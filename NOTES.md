@@ -12,14 +12,17 @@ None.
 5. The final order never scores worse than the supplied one, with both scored on the folded wheel.
 6. Ribbons cross in the picture only where the score counts a crossing.
 7. No name is printed over another name or over the wheel.
+8. Names that differ only in their case or in how their words are spaced apart are one partner, or
+   one category, with no points lost.
 
 ## Other rules that a user would notice
-- Headers and names match whatever their case or surrounding spaces, and are shown as first listed.
+- Headers match whatever their case or surrounding spaces.
+- A message quotes the cell that it's about, and not the name as it was first listed.
 - Cells may be separated by commas, semicolons, tabs or bars. Blank rows are skipped, even before the
   header. Any other row has to have as many cells as the header.
 - A header that has one of the needed columns twice is refused.
-- A partner that's listed twice, a flow with an unlisted partner, and flows with no points at all are
-  refused. Nothing is drawn or saved then.
+- A partner that's listed twice, even in another case or spacing, a flow with an unlisted partner, and
+  flows with no points at all are refused. Nothing is drawn or saved then.
 - Points that go both ways make two ribbons, and are never netted.
 - Points from a partner to itself, or between partners that were folded together, are a loop. They
   count as both outgoing and incoming.

@@ -34,6 +34,15 @@ Two CSV files in UTF-8, each with a header. Other columns are ignored.
 - **Flows** has `from`, `to` and `points`. Points are whole numbers, in digits only, and add up to at
   most 10^18. Rows with the same `from` and `to` are added together.
 
+In both files, a partner's or a category's name matches whatever its case, and whatever white space is
+at its ends. Inside it, any run of white space matches one space, including tabs, line breaks and
+no-break spaces. An accented letter matches whether it's typed as one character or two. A name is
+shown as it was first listed.
+
+Nothing else that only looks alike is matched. "SkyAir" isn't "Sky Air", "Cafe" isn't "Café", and a
+zero-width space isn't white space. Case follows Unicode's default rules, which don't pair the Turkish
+ı with I, or İ with i.
+
 ## The score
 Each pair of ribbons that cross adds the product of their points, so lower is better, and heavy
 ribbons count most. Both scores in the summary are of the folded wheel. The search may miss the best
@@ -67,7 +76,7 @@ of the folded wheel with unbroken categories. The list itself may score better i
 categories, or before it's folded.
 
 Only tested:
-- Reading the files and the options, printing the summary, and saving the picture.
+- Reading the files and the options, matching names, printing the summary, and saving the picture.
 - How well the search does, against every possible order of some small wheels.
 - That the ends on one arc are in an order that adds no crossing.
 - The picture. The scripts in test/ measure the built program's SVG, on the example and on some 50

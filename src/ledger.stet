@@ -89,17 +89,21 @@ fn each_row(source: Source, text: Str, columns: [Str], visit: fn(Row) fails Inpu
   }
 }
 
+// Two names are one partner, or one category, just if they have the same key. It ignores their
+// case, and takes any run of white space as one space.
+fn matching_key(name: Str) -> Text { unicode.name_key(unicode.words(name).join(" ")) }
+
 // Returns a ledger that has no flows yet.
 fn read_partners(text: Str) -> Ledger {
   var categories = List<Text>(), partners = List<Partner>()
   var category_indexes = Map<Text, Size>(), seen = Set<Text>()
   each_row(:partners, text, ["partner", "category"], row => {
     name = row.cells[0]
-    if not seen.add(unicode.name_key(name)) {
+    if not seen.add(matching_key(name)) {
       fail Source.partners.error_at(row.line, "\"{name}\" is listed twice")
     }
 
-    category = category_indexes.get_or_insert(unicode.name_key(row.cells[1]), categories.size)
+    category = category_indexes.get_or_insert(matching_key(row.cells[1]), categories.size)
     if category == categories.size { categories.push(row.cells[1]) }
     partners.push(Partner { name, category })
   })
@@ -108,13 +112,13 @@ fn read_partners(text: Str) -> Ledger {
 }
 
 fn find_partner(indexes: Map<Text, Size>, name: Str, line: Int) -> Size {
-  indexes.get(unicode.name_key(name))
+  indexes.get(matching_key(name))
     else fail Source.flows.error_at(line, "\"{name}\" isn't in the list of partners")
 }
 
 fn read_flows(text: Str, partners: [Partner]) -> List<Flow> {
   var indexes = Map<Text, Size>()
-  for index, partner in partners { indexes[unicode.name_key(partner.name)] = index }
+  for index, partner in partners { indexes[matching_key(partner.name)] = index }
 
   var flows = List<Flow>(), total = 0
   each_row(:flows, text, ["from", "to", "points"], row => {
