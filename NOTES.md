@@ -14,6 +14,7 @@ None.
 7. No name is printed over another name or over the wheel.
 8. Names that differ only in their case or in how their words are spaced apart are one partner, or
    one category, with no points lost.
+9. A run never changes either input file.
 
 ## Other rules that a user would notice
 - Headers match whatever their case or surrounding spaces.
@@ -40,4 +41,4 @@ None.
 - A ribbon has the color of the arc that it leaves. Arcs are shades of their category's hue.
 - A thin ring joins each category's arcs, and the key shows the rings' colors, in the listed order.
   No two of the first fifty categories share a color, though beyond ten they start to look alike.
-- `--out` refuses to overwrite either input.
+- `--out` refuses to overwrite either input, even through a link.

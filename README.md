@@ -50,8 +50,8 @@ order, and on a wheel with hundreds of arcs it stops after a few seconds' work. 
 gives the same picture.
 
 ## What's proved, and what's tested
-The proofs start from the partners and flows that were read, and stop at whole points, before anything
-becomes an angle or SVG. They cover every run that finishes, and don't rule out a crash.
+The proofs about the wheel start from the partners and flows that were read, and stop at whole points,
+before anything becomes an angle or SVG. They cover every run that finishes, and don't rule out a crash.
 
 Proved:
 - **Folding.** Every partner is in exactly one arc, of its own category. Only partners below the limit
@@ -69,6 +69,9 @@ Proved:
   as they first appear, and each one's arcs as they're listed.
 - **The order** that's handed to the drawing code, with that folded wheel, has every arc once and
   every category unbroken, whatever the search proposes. With `--keep-order` it's the supplied one.
+- **Saving.** The only file that the program saves is `--out`, and only after the system has said that
+  it's neither input. That a link to an input counts as that input is only tested. Where the shell
+  sends what's printed, as with `>> partners.csv`, isn't checked.
 
 Checked on every run: the search's order is scored against the supplied one, and only used if it's
 better. It's proved that a worse one can't get past that check to the drawing code. Both are orders
@@ -76,7 +79,7 @@ of the folded wheel with unbroken categories. The list itself may score better i
 categories, or before it's folded.
 
 Only tested:
-- Reading the files and the options, matching names, printing the summary, and saving the picture.
+- Reading the files and the options, matching names, printing the summary, and what's saved in `--out`.
 - How well the search does, against every possible order of some small wheels.
 - That the ends on one arc are in an order that adds no crossing.
 - The picture. The scripts in test/ measure the built program's SVG, on the example and on some 50

@@ -9,6 +9,19 @@ import ./ordering
 import ./picture
 import ./search
 
+// The only file that's ever written is --out, and only once it's known to be neither input.
+claim never uses files except [files.read, io.save_or_print]
+
+claim before io.save_or_print(saved, _) {
+  any cli.read<Options>(_, _, _, _, _) returned options {
+    saved == options.out?.path()
+      and if saved is some(path) {
+        io.is_same_file(first: path, second: options.partners.path()) returned false
+          and io.is_same_file(first: path, second: options.flows.path()) returned false
+      }
+  }
+}
+
 // Draws how loyalty points move among partners, as a chord wheel in SVG.
 data Options {
   partners: cli.File,  // a CSV file with the columns partner and category

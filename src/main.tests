@@ -203,6 +203,24 @@ test "--out saves the same picture, but never over an input" with scenarios {
   })
 }
 
+test "an input that --out names is left as it was, for the next run" with scenarios {
+  with_tool(() => {
+    partners = "partner,category\nSky Air,Airlines\nInn,Hotels\n"
+    flows = "from,to,points\nSky Air,Inn,1200\n"
+    write_file("p", partners)
+    write_file("f", flows)
+    input = each("p", "f")
+    expect run_command("p f -o {each("", "./")}{input}")
+      == CommandResult { exit_code: 2, stderr: "chordwheel: --out would overwrite {input}\n" }
+    expect read_file("p") == partners and read_file("f") == flows
+
+    saved = run_command("p f -o wheel.svg")
+    expect saved.exit_code == 0 and saved.stdout == ""
+    expect saved.stderr.starts_with("Points:   1,200 in 1 ribbon\nPartners: 2 on 2 arcs\n")
+    expect read_file("p") == partners and read_file("f") == flows
+  })
+}
+
 test "a name can't add markup" with scenarios {
   with_tool(() => {
     write_file("p", "partner,category\n<script>,<b>\nB&B\u{1},<b>\n")

@@ -6,3 +6,17 @@ printf 'partner,category\nSky,Airlines\nInn,Hotels\n' > partners.csv
 printf 'from,to,points\nSky,Inn,1200\n' > flows.csv
 "$PROGRAM" partners.csv flows.csv 2> summary
 grep -qx 'Points:   1,200 in 1 ribbon' summary
+
+# Neither input is overwritten, by any name that leads to it.
+for input in partners.csv flows.csv; do
+  cp "$input" before
+  ln -sf "$input" symbolic
+  ln -f "$input" hard
+  for out in "$input" "$PWD/$input" symbolic hard; do
+    code=0
+    "$PROGRAM" partners.csv flows.csv -o "$out" 2> refusal || code=$?
+    test "$code" = 2
+    grep -qxF "chordwheel: --out would overwrite $input" refusal
+    cmp before "$input"
+  done
+done
