@@ -80,7 +80,8 @@ categories, or before it's folded.
 
 Only tested:
 - Reading the files and the options, matching names, printing the summary, and what's saved in `--out`.
-- How well the search does, against every possible order of some small wheels.
+- How well the search does. It's compared with every possible order of some small wheels. Of 50
+  shuffled wheels of 50 arcs that each have an order with no crossings, it may miss that on at most 5.
 - That the ends on one arc are in an order that adds no crossing.
 - The picture. The scripts in test/ measure the built program's SVG, on the example and on some 50
   other wheels. Those have very wide ribbons, large loops, crowds of tiny arcs, long names or random

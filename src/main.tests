@@ -1,4 +1,5 @@
 // These tests run the real main on a simulated machine.
+import random
 import server/scenarios { CommandResult, read_file, run_command, write_file }
 
 const partners_csv = """
@@ -52,6 +53,64 @@ test "a list that ends in its first category isn't tangled by drawing it" with s
     write_file("f", flows)
     summary = run_command(each("p f", "p f --keep-order")).stderr
     expect summary.ends_with(" 0 as supplied, 0 as drawn\n")
+  })
+}
+
+test "untangles a wheel whose categories and partners both have to move" with scenarios {
+  with_tool(() => {
+    write_file(
+      "p",
+      """
+        partner,category
+        A,Airlines
+        B,Hotels
+        C,Hotels
+        D,Hotels
+        E,Shops
+        F,Shops
+        G,Shops
+        H,Shops
+        """,
+    )
+    rows = "A,G,30 C,E,80 A,D,10 E,G,20 F,E,90 B,E,40 B,F,40 D,C,70 D,E,70 G,H,60 C,B,20"
+    write_file("f", "from,to,points\n{rows.replace(" ", "\n")}")
+    expect run_command("p f").stderr.ends_with(" 2400 as supplied, 0 as drawn, down 100.0%\n")
+  })
+}
+
+// Writes 50 partners in up to 8 categories, and some 65 flows. In the order P0, P1 and so on, the
+// categories are unbroken and nothing crosses, but the partners are listed shuffled.
+fn write_shuffled_wheel(edit rng: random.Rng) {
+  categories = List.filled_by(50, _ => rng.below(8)).sorted()
+  var rows = List.filled_by(50, at => "P{at},C{categories[at]}\n")
+  rng.shuffle(edit rows)
+  write_file("p", "partner,category\n{rows.join("")}")
+
+  var chords = List<(Int, Int)>(), flows = "from,to,points\n"
+  for _ in 0..1000 {
+    (from, to) = (rng.below(50), rng.below(50))
+    (low, high) = (min(from, to), max(from, to))
+    if low == high or chords.has((low, high)) { continue }
+    if chords.any(((a, b)) => a < low < b < high or low < a < high < b) { continue }
+    chords.push((low, high))
+    flows.add("P{from},P{to},{rng.between(1, 100)}\n")
+  }
+
+  write_file("f", flows)
+}
+
+// The search may miss the best order, so a few misses are allowed. With a tenth of its shakes, or a
+// hundredth of its effort, it misses more than that.
+test "untangles nearly all of 50 shuffled wheels that needn't have a crossing" with scenarios {
+  set_time_limit(120s)
+  with_tool(() => {
+    var rng = random.new(1), missed = 0
+    for _ in 0..50 {
+      write_shuffled_wheel(edit rng)
+      if not run_command("p f --fold-below 0").stderr.contains(" 0 as drawn") { missed += 1 }
+    }
+
+    expect missed <= 5
   })
 }
 
