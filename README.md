@@ -45,9 +45,9 @@ zero-width space isn't white space. Case follows Unicode's default rules, which 
 
 ## The score
 Each pair of ribbons that cross adds the product of their points, so lower is better, and heavy
-ribbons count most. Both scores in the summary are of the folded wheel. The search may miss the best
-order, and on a wheel with hundreds of arcs it stops after a few seconds' work. The same input always
-gives the same picture.
+ribbons count most. Both scores in the summary are of the folded wheel, and its percentage is the fall
+as a share of the supplied score. The search may miss the best order, and on a wheel with hundreds of
+arcs it stops after a few seconds' work. The same input always gives the same picture.
 
 ## What's proved, and what's tested
 The proofs about the wheel start from the partners and flows that were read, and stop at whole points,

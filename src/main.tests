@@ -1,6 +1,7 @@
 // These tests run the real main on a simulated machine.
 import random
 import server/scenarios { CommandResult, read_file, run_command, write_file }
+import ./samples { Sample }
 
 const partners_csv = """
   partner,category
@@ -32,6 +33,35 @@ test "prints a summary" with scenarios {
 
       """
   })
+}
+
+test "a mixed list is scored as gathered, and its fall is a share of that" with scenarios {
+  with_tool(() => {
+    // As written, nothing crosses.
+    write_file(
+      "p",
+      "partner,category\nA,Airlines\nB,Hotels\nC,Shops\nD,Airlines\nE,Hotels\nF,Shops",
+    )
+    write_file("f", "from,to,points\nA,B,1\nB,C,1\nC,D,1\nD,E,1\nE,F,1\nF,A,1\n")
+    expect run_command("p f").stderr.ends_with("Score:    5 as supplied, 3 as drawn, down 40.0%\n")
+  })
+}
+
+test "the percentage is the fall as a share of the supplied score, to the nearest tenth" (
+  sample: Sample,
+) {
+  supplied = sample.ledger()
+  wheel = folding.fold(supplied, 0)
+  order = ordering.choose(wheel, search.propose(wheel))
+  before = crossings.score(wheel.ribbons, ordering.supplied_order(wheel))
+  after = crossings.score(wheel.ribbons, order)
+  (scores, change) = summary(supplied, wheel, order).cut_text(", down ")
+  expect scores.trim().ends_with("Score:    {before} as supplied, {after} as drawn")
+  expect (change is none) == (after == before)
+  if change is some(percentage) {
+    tenths = percentage.trim_suffix("%").replace(".", "").to_int() else panic("not a percentage")
+    expect 2 * (i128(tenths) * before - 1000 * (before - after)).abs() <= before
+  }
 }
 
 test "--keep-order leaves the tangle" with scenarios {
