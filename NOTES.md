@@ -6,15 +6,23 @@ None.
 ## Rules that must always hold
 1. Each partner's arc is exactly divided among its incoming and outgoing points, with no gap and no
    overlap, and a point is equally wide everywhere on the wheel.
-2. Only small partners are folded together, and only with others of their own category.
+2. Only small partners are folded together, and only with others of their own category. In a
+   comparison, they have to be small in both periods, each measured against its own total.
 3. No points are lost, invented or sent the wrong way between the input and the ribbons.
 4. Every partner is on the wheel once, and every category is one unbroken stretch of it.
 5. The final order never scores worse than the supplied one, with both scored on the folded wheel.
+   In a comparison, that holds for each period by itself.
 6. Ribbons cross in the picture only where the score counts a crossing.
 7. No name is printed over another name or over the wheel.
 8. Names that differ only in their case or in how their words are spaced apart are one partner, or
    one category, with no points lost.
-9. A run never changes either input file.
+9. A run never changes any input file.
+10. Compared wheels have the same arcs, with the same names and shades, their middles at the same
+    angles, and one scale. Every rule for one wheel holds for each, with just that period's points,
+    and no text runs into the other wheel or its names.
+11. In each period, the table's rows for an arc add up to exactly the points out and in that are
+    drawn on it.
+12. A run that's refused, or can't save its picture, prints no table.
 
 ## Other rules that a user would notice
 - Headers match whatever their case or surrounding spaces.
@@ -37,8 +45,17 @@ None.
 - A name or title in a right-to-left script reads that way, and the text around it from left to right.
 - A partner with no points that isn't folded keeps its name, on a hairline arc.
 - The search may miss the best order. If it only ties with the supplied order, that one is drawn.
-- The first category that's listed always starts at the top.
+- The first category that's listed always starts at the top. In a comparison, that may be with room
+  that its first arc only needs in the other period.
 - A ribbon has the color of the arc that it leaves. Arcs are shades of their category's hue.
 - A thin ring joins each category's arcs, and the key shows the rings' colors, in the listed order.
   No two of the first fifty categories share a color, though beyond ten they start to look alike.
-- `--out` refuses to overwrite either input, even through a link.
+- `--out` refuses to overwrite any input, even through a link.
+- An earlier period with no points at all is refused, as any flows file is. If both periods' files
+  have mistakes, the one in FLOWS is reported.
+- An arc's change is shown after its totals, both beside its name and in its tooltip. A folded arc's
+  is the change in all of its partners' points together.
+- A change is only rounded, so a fall of 99.5% or more is "-100%" even if some points are left.
+- On compared wheels, a category's ring runs from its first arc to its last as they're drawn in that
+  period, and all ribbons' tips are equally long.
+- In the table, a line break is a line feed or a carriage return. No other character gets a cell quoted.
