@@ -35,6 +35,7 @@ test "ribbons fill their arcs, at one scale, and arcs stay apart" (sample: Sampl
 test "a thousand categories still leave most of the wheel to the points" {
   wheel = Wheel {
     arcs: List.filled_by(1000, category => Arc { category, partners: [] }),
+    arc_of: [],
     ribbons: [Flow { from: 0, to: 1, points: 1 }],
   }
 

@@ -6,7 +6,14 @@ pub type Percent = Decimal(2) where 0 <= it <= 100
 // An arc stands for one partner, or for several that were folded. It holds their indexes.
 pub data Arc { category: Size, partners: List<Size> }
 
-pub data Wheel { arcs: List<Arc>, ribbons: List<Flow> }
+// `write` is given the part of the name that comes from the list of partners.
+pub fn Arc.name(self, supplied: Ledger, write: fn(Str) -> Text) -> Text {
+  if @partners is [only] { return write(supplied.partners[only].name) }
+  "Other {write(supplied.categories[@category])} ({@partners.size})"
+}
+
+// `arc_of` has the index of each partner's arc.
+pub data Wheel { arcs: List<Arc>, arc_of: List<Size>, ribbons: List<Flow> }
 
 // The points that leave a partner or an arc, plus those that reach it.
 pub spec fn traffic_at(flows: [Flow], at: Int) -> Int {
@@ -212,5 +219,5 @@ pub fn fold(supplied: Ledger, below: Percent) -> Wheel {
     points: flow.points,
   })
 
-  Wheel { arcs, ribbons: merge(between_arcs) }
+  Wheel { arcs, arc_of, ribbons: merge(between_arcs) }
 }

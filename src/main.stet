@@ -1,8 +1,10 @@
-// The command: reads the two files, writes the picture, and prints a summary on standard error.
+// The command: reads the two files, writes the picture or the table, and prints a summary on
+// standard error.
 import cli
 import io
 import system
 import ./crossings { tangle }
+import ./figures
 import ./folding { Percent, Wheel }
 import ./ledger { Ledger }
 import ./ordering
@@ -30,6 +32,7 @@ data Options {
   title: Text = "Points moved between partners",  // the heading of the picture
   fold_below: Percent = 1,  // fold partners that have less than this share of the wheel
   keep_order: Bool,  // leave the partners in the supplied order
+  table: Bool,  // print each partner's figures as CSV, in place of the picture
 }
 
 Options is cli.Cli {
@@ -91,6 +94,12 @@ fn write_picture(options: Options, svg: Str) {
   }
 }
 
+fn print_table(csv: Str) {
+  io.with_stdout(add => add(csv)) catch e {
+    fail Failure { exit_code: 3, message: "{e.unquoted()}" }
+  }
+}
+
 fn run(options: Options) {
   // What's drawn is the ledger that was read, folded at the limit that was asked for.
   claim before picture.draw(shown, folded, _, _) {
@@ -114,7 +123,10 @@ fn run(options: Options) {
     }
   }
 
-  claim if succeeds { picture.draw.calls.size == 1 }
+  // The picture is only left out for a table that takes its place.
+  claim if succeeds {
+    picture.draw.calls.size == if options.table and options.out is none { 0 } else { 1 }
+  }
 
   supplied = read_ledger(options)
   wheel = folding.fold(supplied, options.fold_below)
@@ -124,7 +136,11 @@ fn run(options: Options) {
     ordering.choose(wheel, search.propose(wheel))
   }
 
-  write_picture(options, picture.draw(supplied, wheel, order, options.title))
+  if options.out is not none or not options.table {
+    write_picture(options, picture.draw(supplied, wheel, order, options.title))
+  }
+
+  if options.table { print_table(figures.to_csv(supplied, wheel)) }
   io.print_error(summary(supplied, wheel, order))
 }
 

@@ -331,3 +331,72 @@ test "names each arc clockwise, with its totals, under the title and over the ke
     expect found.size == texts.size and found.is_sorted()
   })
 }
+
+test "--table has a row for every partner, in place of the picture" with scenarios {
+  with_tool(() => {
+    bed = `"Bed, Board & ""Bar"""`
+    write_file(
+      "p",
+      """
+        partner,category
+        Sky Air,Airlines
+        Pod,Hotels
+        {bed},Hotels
+        Tent,HOTELS
+        Hop,Airlines
+        Hut,Hotels
+        """,
+    )
+    write_file(
+      "f",
+      """
+        from,to,points
+        {bed},Sky Air,9000
+        Sky Air,Sky Air,900
+        Pod,Sky Air,30
+        Pod,Tent,20
+        Sky Air,Hop,45
+        pod,sky  air,5
+        """,
+    )
+    printed = run_command("p f --table")
+    expect printed.exit_code == 0
+    expect printed.stdout == """
+      partner,category,arc,out,in
+      Sky Air,Airlines,Sky Air,945,9935
+      Pod,Hotels,Other Hotels (3),55,0
+      {bed},Hotels,{bed},9000,0
+      Tent,Hotels,Other Hotels (3),0,20
+      Hop,Airlines,Hop,0,45
+      Hut,Hotels,Other Hotels (3),0,0
+
+      """
+    expect printed.stderr.starts_with("Points:   10,000 in 5 ribbons\nPartners: 6 on 4 arcs\n")
+    expect printed.stderr == run_command("p f").stderr
+  })
+}
+
+test "the table adds nothing to a name, and quotes a folded arc's whole" with scenarios {
+  with_tool(() => {
+    write_file("p", "partner,category\n\u{5d0},=X\nB,\"\u{5d1},\"\nC,\"\u{5d1},\"\n")
+    write_file("f", "from,to,points\n\u{5d0},\u{5d0},5\n")
+    expect run_command("p f --table").stdout == """
+      partner,category,arc,out,in
+      \u{5d0},=X,\u{5d0},5,5
+      B,"\u{5d1},","Other \u{5d1}, (2)",0,0
+      C,"\u{5d1},","Other \u{5d1}, (2)",0,0
+
+      """
+  })
+}
+
+test "with --out, the table is printed only once the picture is saved" with scenarios {
+  with_tool(() => {
+    expect run_command("p f --table -o wheel.svg") == run_command("p f --table")
+    expect read_file("wheel.svg") == run_command("p f").stdout
+    for (arguments, exit_code) in [("p p", 1), ("p f -o f", 2), ("p f -o nowhere/wheel.svg", 3)] {
+      refused = run_command("{arguments} --table")
+      expect refused.exit_code == exit_code and refused.stdout == ""
+    }
+  })
+}

@@ -1,7 +1,7 @@
 import ./ledger { Flow }
 
 fn wheel_of(categories: [Size], ribbons: [Flow]) -> Wheel {
-  Wheel { arcs: categories.map(category => Arc { category, partners: [] }), ribbons }
+  Wheel { arcs: categories.map(category => Arc { category, partners: [] }), arc_of: [], ribbons }
 }
 
 test "the supplied order is kept as it is, unless it mixes categories" {

@@ -62,11 +62,6 @@ fn arc_color(arc: Arc, place: Size) -> Color {
   tint(arc.category, [0.56, 0.73, 0.64][place % 3], 0.135)
 }
 
-fn arc_name(supplied: Ledger, arc: Arc) -> Text {
-  if arc.partners is [only] { return isolated(supplied.partners[only].name) }
-  "Other {isolated(supplied.categories[arc.category])} ({arc.partners.size})"
-}
-
 // A wide ribbon needs a long tip to look pointed. All tips are as long as the widest one needs,
 // since ribbons only stay apart if they cross the same circle.
 fn tip_length(heads: [Span], rim: F64) -> F64 {
@@ -90,7 +85,7 @@ fn Drawing.new(supplied: Ledger, wheel: Wheel, order: [Size]) -> Drawing {
     divided,
     rim,
     shoulder: rim - tip_length(measured.heads, rim),
-    names: wheel.arcs.map(arc => arc_name(supplied, arc)),
+    names: wheel.arcs.map(arc => arc.name(supplied, isolated)),
     shades: List.filled_by(order.size, arc => arc_color(wheel.arcs[arc], place_of[arc])),
   }
 }

@@ -3,7 +3,7 @@ import ./ledger { Flow, max_points }
 import ./samples { PartnerIndex, Sample }
 
 fn wheel_of(categories: [Size], ribbons: [Flow]) -> Wheel {
-  Wheel { arcs: categories.map(category => Arc { category, partners: [] }), ribbons }
+  Wheel { arcs: categories.map(category => Arc { category, partners: [] }), arc_of: [], ribbons }
 }
 
 fn stretch_count(wheel: Wheel, order: [Size]) -> Int {

@@ -7,6 +7,13 @@ printf 'from,to,points\nSky,Inn,1200\n' > flows.csv
 "$PROGRAM" partners.csv flows.csv 2> summary
 grep -qx 'Points:   1,200 in 1 ribbon' summary
 
+# A table that can't be written is reported, as a picture is.
+if test -w /dev/full; then
+  code=0
+  "$PROGRAM" partners.csv flows.csv --table > /dev/full 2> refusal || code=$?
+  test "$code" = 3
+fi
+
 # Neither input is overwritten, by any name that leads to it.
 for input in partners.csv flows.csv; do
   cp "$input" before
