@@ -35,8 +35,8 @@ pub fn measure(wheel: Wheel, order: [Size], divided: [List<End>]) -> Angles {
   unset = Span { start: 0.0, end: 0.0 }
   var angles = Angles {
     arcs: List.filled(order.size, unset),
-    tails: List.filled(wheel.ribbons.size, unset),
-    heads: List.filled(wheel.ribbons.size, unset),
+    tails: List.filled(wheel.periods[0].size, unset),
+    heads: List.filled(wheel.periods[0].size, unset),
   }
 
   var angle = -gap_before[0] / 2.0

@@ -6,16 +6,16 @@ import ./samples { Sample }
 test "ribbons fill their arcs, at one scale, and arcs stay apart" (sample: Sample, below: Percent) {
   wheel = folding.fold(sample.ledger(), below)
   order = ordering.supplied_order(wheel)
-  angles = measure(wheel, order, slices.divide(wheel.ribbons, order))
+  angles = measure(wheel, order, slices.divide(wheel.periods[0], order))
   per_point = angles.arcs.sum(span => span.end - span.start)
-    / F64(2 * wheel.ribbons.sum(ribbon => ribbon.points))
+    / F64(2 * wheel.periods[0].sum(ribbon => ribbon.points))
 
   var reached = 0.0
   for arc in order {
     expect angles.arcs[arc].start > reached
     reached = angles.arcs[arc].start
     var spans = List<(Span, Int)>()
-    for index, ribbon in wheel.ribbons {
+    for index, ribbon in wheel.periods[0] {
       if ribbon.from == arc { spans.push((angles.tails[index], ribbon.points)) }
       if ribbon.to == arc { spans.push((angles.heads[index], ribbon.points)) }
     }
@@ -36,10 +36,10 @@ test "a thousand categories still leave most of the wheel to the points" {
   wheel = Wheel {
     arcs: List.filled_by(1000, category => Arc { category, partners: [] }),
     arc_of: [],
-    ribbons: [Flow { from: 0, to: 1, points: 1 }],
+    periods: [[Flow { from: 0, to: 1, points: 1 }]],
   }
 
   order = ordering.supplied_order(wheel)
-  angles = measure(wheel, order, slices.divide(wheel.ribbons, order))
+  angles = measure(wheel, order, slices.divide(wheel.periods[0], order))
   expect (angles.arcs.sum(span => span.end - span.start) - 0.8 * tau).abs() < 1e-9
 }

@@ -17,7 +17,7 @@ fn alternate(a: Flow, b: Flow, order: [Size]) -> Bool {
 }
 
 test "the score is what comparing every pair of ribbons gives" (sample: Sample, seed: u32) {
-  ribbons = sample.ledger().flows
+  ribbons = sample.ledger().periods[0]
   var order = List<Size>.filled_by(12, arc => arc), rng = random.new(seed), expected = 0
   rng.shuffle(edit order)
   for index, a in ribbons {

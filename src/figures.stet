@@ -22,7 +22,7 @@ fn cell(name: Str) -> Text {
 }
 
 pub fn to_csv(supplied: Ledger, wheel: Wheel) -> Text {
-  totals = tally(supplied.flows, supplied.partners.size)
+  totals = tally(supplied.periods[0], supplied.partners.size)
   arc_names = wheel.arcs.map(arc => cell(arc.name(supplied, name => name)))
   var text = "partner,category,arc,out,in\n"
   for index, partner in supplied.partners {

@@ -20,7 +20,7 @@ test "an arc's rows add up to the points that are drawn on it" (sample: Sample, 
   wheel = folding.fold(supplied, below)
   rows = csv.rows(to_csv(supplied, wheel), ',')[1..]
   expect rows.map(row => row[0]) == supplied.partners.map(partner => partner.name)
-  for arc, ends in slices.divide(wheel.ribbons, ordering.supplied_order(wheel)) {
+  for arc, ends in slices.divide(wheel.periods[0], ordering.supplied_order(wheel)) {
     own = rows.filter(row => row[2] == wheel.arcs[arc].name(supplied, name => name))
     expect own.size == wheel.arcs[arc].partners.size
     expect own.sum(row => number(row[3])) == points_going(ends, :outgoing)

@@ -12,8 +12,9 @@ pub fn Arc.name(self, supplied: Ledger, write: fn(Str) -> Text) -> Text {
   "Other {write(supplied.categories[@category])} ({@partners.size})"
 }
 
-// `arc_of` has the index of each partner's arc.
-pub data Wheel { arcs: List<Arc>, arc_of: List<Size>, ribbons: List<Flow> }
+// All periods share the arcs, and `periods` has each one's ribbons. `arc_of` has the index of each
+// partner's arc.
+pub data Wheel { arcs: List<Arc>, arc_of: List<Size>, periods: List<List<Flow>> }
 
 // The points that leave a partner or an arc, plus those that reach it.
 pub spec fn traffic_at(flows: [Flow], at: Int) -> Int {
@@ -35,17 +36,28 @@ fn traffic(flows: [Flow], count: Size) -> List<Int> {
 }
 
 // Each point leaves one partner and reaches one, so the wheel is twice as long as the total.
+spec fn is_small(flows: [Flow], partner: Int, below: Percent) -> Bool {
+  traffic_at(flows, partner) * 10_000 < below.units * 2 * flows.sum(flow => flow.points)
+}
+
 spec fn is_minor(supplied: Ledger, partner: Int, below: Percent) -> Bool {
-  traffic_at(supplied.flows, partner) * 10_000
-    < below.units * 2 * supplied.flows.sum(flow => flow.points)
+  every flows in supplied.periods { is_small(flows, partner, below) }
+}
+
+fn find_small(flows: [Flow], count: Size, below: Percent) -> List<Bool> {
+  claim result.size == count
+  claim every partner in 0..count { result[partner] == is_small(flows, partner, below) }
+
+  limit = i128(below.units) * 2 * flows.sum(flow => flow.points)
+  traffic(flows, count).map(points => i128(points) * 10_000 < limit)
 }
 
 fn find_minor(supplied: Ledger, below: Percent) -> List<Bool> {
   claim result.size == supplied.partners.size
   claim every partner in 0..result.size { result[partner] == is_minor(supplied, partner, below) }
 
-  limit = i128(below.units) * 2 * supplied.flows.sum(flow => flow.points)
-  traffic(supplied.flows, supplied.partners.size).map(points => i128(points) * 10_000 < limit)
+  by_period = supplied.periods.map(flows => find_small(flows, supplied.partners.size, below))
+  List.filled_by(supplied.partners.size, partner => by_period.all(small => small[partner]))
 }
 
 // The arcs list just those partners that `arc_of` sends to them.
@@ -165,19 +177,32 @@ fn merge(flows: [Flow]) -> List<Flow> {
   merged
 }
 
-// Folds the partners whose arcs would take up less than `below` percent of the wheel.
-pub fn fold(supplied: Ledger, below: Percent) -> Wheel {
-  claim result.ribbons.sum(ribbon => ribbon.points) == supplied.flows.sum(flow => flow.points)
-  claim every from, source in result.arcs {
-    every to, target in result.arcs {
-      points_between(result.ribbons, from, to) == supplied.flows.sum(flow => {
-        if source.partners.has(flow.from) and target.partners.has(flow.to) {
-          flow.points
-        } else {
-          0
-        }
-      })
+// The ribbons have all of the flows' points, each between the arcs of its two partners.
+spec fn carries(ribbons: [Flow], flows: [Flow], arcs: [Arc]) -> Bool {
+  ribbons.sum(ribbon => ribbon.points) == flows.sum(flow => flow.points)
+    and (every ribbon in ribbons { ribbon.from < arcs.size and ribbon.to < arcs.size })
+    and every from, source in arcs {
+      every to, target in arcs {
+        points_between(ribbons, from, to) == flows.sum(flow => {
+          if source.partners.has(flow.from) and target.partners.has(flow.to) {
+            flow.points
+          } else {
+            0
+          }
+        })
+      }
     }
+}
+
+fn ribbons_of(flows: [Flow], arc_of: [Size]) -> List<Flow> {
+  merge(flows.map(flow => Flow { ..flow, from: arc_of[flow.from], to: arc_of[flow.to] }))
+}
+
+// Folds the partners whose arcs would take up less than `below` percent of every period's wheel.
+pub fn fold(supplied: Ledger, below: Percent) -> Wheel {
+  claim result.periods.size == supplied.periods.size
+  claim every period, ribbons in result.periods {
+    carries(ribbons, supplied.periods[period], result.arcs) and is_merged(ribbons)
   }
 
   claim every partner in 0..supplied.partners.size {
@@ -207,17 +232,8 @@ pub fn fold(supplied: Ledger, below: Percent) -> Wheel {
   }
 
   claim follows_partners(result.arcs)
-  claim is_merged(result.ribbons)
-  claim every ribbon in result.ribbons {
-    ribbon.from < result.arcs.size and ribbon.to < result.arcs.size
-  }
 
   (arcs, arc_of) = assign_arcs(supplied.partners, find_minor(supplied, below))
-  between_arcs = supplied.flows.map(flow => Flow {
-    from: arc_of[flow.from],
-    to: arc_of[flow.to],
-    points: flow.points,
-  })
-
-  Wheel { arcs, arc_of, ribbons: merge(between_arcs) }
+  periods = supplied.periods.map(flows => ribbons_of(flows, arc_of))
+  Wheel { arcs, arc_of, periods }
 }

@@ -14,7 +14,8 @@ pub data Partner { name: Text, category: Size }
 pub data Flow { from: Size, to: Size, points: Points }
 
 // Categories are in the order in which they first appear, and partners in the order of their list.
-pub data Ledger { categories: List<Text>, partners: List<Partner>, flows: List<Flow> }
+// `periods` has each period's flows, the earlier first.
+pub data Ledger { categories: List<Text>, partners: List<Partner>, periods: List<List<Flow>> }
 
 pub type Source = partners | flows
 pub data InputError { source: Source, message: Text }
@@ -93,7 +94,7 @@ fn each_row(source: Source, text: Str, columns: [Str], visit: fn(Row) fails Inpu
 // case, and takes any run of white space as one space.
 fn matching_key(name: Str) -> Text { unicode.name_key(unicode.words(name).join(" ")) }
 
-// Returns a ledger that has no flows yet.
+// Returns a ledger that has no periods yet.
 fn read_partners(text: Str) -> Ledger {
   var categories = List<Text>(), partners = List<Partner>()
   var category_indexes = Map<Text, Size>(), seen = Set<Text>()
@@ -108,7 +109,7 @@ fn read_partners(text: Str) -> Ledger {
     partners.push(Partner { name, category })
   })
 
-  Ledger { categories, partners, flows: [] }
+  Ledger { categories, partners, periods: [] }
 }
 
 fn find_partner(indexes: Map<Text, Size>, name: Str, line: Int) -> Size {
@@ -144,8 +145,13 @@ fn read_flows(text: Str, partners: [Partner]) -> List<Flow> {
   flows
 }
 
+// Adds a period before the others. It has a limit of its own on its points.
+pub fn Ledger.add_earlier(edit self, flows_csv: Str) {
+  @periods.insert(0, read_flows(flows_csv, @partners))
+}
+
 pub fn parse(partners_csv: Str, flows_csv: Str) -> Ledger {
   var ledger = read_partners(partners_csv)
-  ledger.flows = read_flows(flows_csv, ledger.partners)
+  ledger.periods = [read_flows(flows_csv, ledger.partners)]
   ledger
 }

@@ -14,7 +14,8 @@ test "reads partners, categories and flows" {
   ledger = parse("{two_partners}Jet,Airlines\n", "from,to,points\nJet,Inn,5\nInn,Inn,0\n")
   expect ledger.categories == ["Airlines", "Hotels"]
   expect ledger.partners.map(p => "{p.name} {p.category}") == ["Sky 0", "Inn 1", "Jet 0"]
-  expect ledger.flows == [Flow { from: 2, to: 1, points: 5 }, Flow { from: 1, to: 1, points: 0 }]
+  expect ledger.periods[0]
+    == [Flow { from: 2, to: 1, points: 5 }, Flow { from: 1, to: 1, points: 0 }]
 }
 
 test "reads what a spreadsheet exports" {
@@ -24,7 +25,7 @@ test "reads what a spreadsheet exports" {
   )
   expect ledger.categories == ["Shops"]
   expect ledger.partners.map(p => p.name) == ["Café", "Nuts; Bolts"]
-  expect ledger.flows == [Flow { from: 1, to: 0, points: 7 }]
+  expect ledger.periods[0] == [Flow { from: 1, to: 0, points: 7 }]
 }
 
 test "other columns and blank rows don't get a list refused" {
@@ -69,12 +70,12 @@ test "every partner and flow is read, whatever else is in the files" (sample: Sa
   }
 
   var flows: List<List<Text>> = [["from", "to", "points"]], rng = random.new(seed)
-  for flow in written.flows { flows.push(["P{flow.from}", "P{flow.to}", "{flow.points}"]) }
+  for flow in written.periods[0] { flows.push(["P{flow.from}", "P{flow.to}", "{flow.points}"]) }
 
   ledger = parse(cluttered(partners, edit rng), cluttered(flows, edit rng))
   expect ledger.partners.map(p => [p.name, ledger.categories[p.category]].join(" "))
     == partners[1..].map(row => row.join(" "))
-  expect ledger.flows == written.flows
+  expect ledger.periods[0] == written.periods[0]
 }
 
 // These are all different names, though many of them look alike.
@@ -119,7 +120,7 @@ test "names match just if they have the same words, and are kept as first listed
   var rng = random.new(seed), names = copy look_alikes
   rng.shuffle(edit names)
 
-  var expected = Ledger { categories: [], partners: [], flows: sample.ledger().flows }
+  var expected = Ledger { categories: [], partners: [], periods: sample.ledger().periods }
   var partners: List<List<Text>> = [["partner", "category"]], met = List<Int>()
   for index, category in sample.categories {
     row = [respelled(names[index], edit rng), respelled(names[category], edit rng)]
@@ -134,7 +135,7 @@ test "names match just if they have the same words, and are kept as first listed
   }
 
   var flows: List<List<Text>> = [["from", "to", "points"]]
-  for flow in expected.flows {
+  for flow in expected.periods[0] {
     from = respelled(names[flow.from], edit rng)
     flows.push([from, respelled(names[flow.to], edit rng), "{flow.points}"])
   }
@@ -186,6 +187,18 @@ test "the total may reach the limit, but not pass it" {
   points = each("2", "9223372036854775807", "99999999999999999999999")
   expect flow_problem("Sky,Inn,{max_points - 1}\nInn,Sky,{points}")
     == "flows: line 3: the points add up to more than 10^18"
+}
+
+test "an earlier period comes first, and has a limit of its own" {
+  var ledger = parse(two_partners, "from,to,points\nSky,Inn,{max_points}")
+  ledger.add_earlier("points;to;from\n{max_points};SKY;inn")
+  expect ledger.periods == [
+    [Flow { from: 1, to: 0, points: max_points }],
+    [Flow { from: 0, to: 1, points: max_points }],
+  ]
+  expect ledger.add_earlier("from,to,points\nSky,Inn,{each(0, max_points + 1)}") fails InputError {
+    ..,
+  }
 }
 
 test "damaged input is read or refused, and never panics" (position: u8, byte: u8) {

@@ -62,9 +62,10 @@ fn read_ledger(options: Options) -> Ledger {
 }
 
 fn summary(supplied: Ledger, wheel: Wheel, order: [Size]) -> Text {
-  total = wheel.ribbons.sum(ribbon => ribbon.points)
-  score = crossings.score(wheel.ribbons, order)
-  supplied_score = crossings.score(wheel.ribbons, ordering.supplied_order(wheel))
+  ribbons = wheel.periods[0]
+  total = ribbons.sum(ribbon => ribbon.points)
+  score = crossings.score(ribbons, order)
+  supplied_score = crossings.score(ribbons, ordering.supplied_order(wheel))
   change = if score == supplied_score {
     ""
   } else {
@@ -72,7 +73,7 @@ fn summary(supplied: Ledger, wheel: Wheel, order: [Size]) -> Text {
   }
 
   """
-    Points:   {total.with_commas()} in {wheel.ribbons.size.with_noun("ribbon", "ribbons")}
+    Points:   {total.with_commas()} in {ribbons.size.with_noun("ribbon", "ribbons")}
     Partners: {supplied.partners.size.with_commas()} on {wheel.arcs.size.with_noun("arc", "arcs")}
     Score:    {supplied_score} as supplied, {score} as drawn{change}
     """
@@ -112,14 +113,16 @@ fn run(options: Options) {
   claim before picture.draw(_, folded, drawn, _) {
     ordering.has_each_arc_once(drawn, folded.arcs)
       and ordering.is_unbroken(drawn, folded.arcs)
-      and tangle(folded.ribbons, drawn) <= tangle(folded.ribbons, ordering.supplied_order(folded))
+      and ordering.is_no_worse(drawn, ordering.supplied_order(folded), folded)
       and (not options.keep_order or drawn == ordering.supplied_order(folded))
   }
 
   // Nor is it more tangled than the list as it's written, if that keeps its categories unbroken.
   claim before picture.draw(_, folded, drawn, _) {
     if ordering.is_unbroken_as_listed(folded.arcs) {
-      tangle(folded.ribbons, drawn) <= ordering.listed_tangle(folded)
+      every ribbons in folded.periods {
+        tangle(ribbons, drawn) <= ordering.listed_tangle(ribbons, folded.arcs)
+      }
     }
   }
 

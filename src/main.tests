@@ -53,8 +53,8 @@ test "the percentage is the fall as a share of the supplied score, to the neares
   supplied = sample.ledger()
   wheel = folding.fold(supplied, 0)
   order = ordering.choose(wheel, search.propose(wheel))
-  before = crossings.score(wheel.ribbons, ordering.supplied_order(wheel))
-  after = crossings.score(wheel.ribbons, order)
+  before = crossings.score(wheel.periods[0], ordering.supplied_order(wheel))
+  after = crossings.score(wheel.periods[0], order)
   (scores, change) = summary(supplied, wheel, order).cut_text(", down ")
   expect scores.trim().ends_with("Score:    {before} as supplied, {after} as drawn")
   expect (change is none) == (after == before)

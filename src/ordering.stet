@@ -40,8 +40,8 @@ pub spec fn is_unbroken_as_listed(arcs: [Arc]) -> Bool {
 }
 
 // The score of the list just as it's written.
-pub spec fn listed_tangle(wheel: Wheel) -> Int {
-  tangle(wheel.ribbons, List<Size>.filled_by(wheel.arcs.size, arc => arc))
+pub spec fn listed_tangle(ribbons: [Flow], arcs: [Arc]) -> Int {
+  tangle(ribbons, List<Size>.filled_by(arcs.size, arc => arc))
 }
 
 spec fn first_arc_of(arcs: [Arc], category: Int) -> Int {
@@ -175,25 +175,36 @@ pub fn supplied_order(wheel: Wheel) -> List<Size> {
   }
 
   // Any list that's an unbroken wheel already keeps its score.
-  claim if is_unbroken_as_listed(wheel.arcs) and joins_its_arcs(wheel.ribbons, wheel.arcs) {
-    tangle(wheel.ribbons, result) == listed_tangle(wheel)
+  claim every ribbons in wheel.periods {
+    if is_unbroken_as_listed(wheel.arcs) and joins_its_arcs(ribbons, wheel.arcs) {
+      tangle(ribbons, result) == listed_tangle(ribbons, wheel.arcs)
+    }
   } by {
     listed = List<Size>.filled_by(wheel.arcs.size, arc => arc)
-    turning_keeps_tangle(wheel.ribbons, wheel.arcs, result, listed)
+    turning_keeps_tangle(ribbons, wheel.arcs, result, listed)
   }
 
   turn_list(wheel.arcs) else gather(wheel.arcs, List<Size>.filled_by(wheel.arcs.size, arc => arc))
 }
 
-// The supplied order wins a tie, so that the wheel is only rearranged for a reason.
+pub spec fn is_no_worse(order: [Size], other: [Size], wheel: Wheel) -> Bool {
+  every ribbons in wheel.periods { tangle(ribbons, order) <= tangle(ribbons, other) }
+}
+
+// The proposal has to be better in some period, and worse in none. The supplied order wins a tie,
+// so that the wheel is only rearranged for a reason.
 pub fn choose(wheel: Wheel, proposal: [Size]) -> List<Size> {
   claim has_each_arc_once(result, wheel.arcs) and is_unbroken(result, wheel.arcs)
-  claim result == supplied_order(wheel)
-    or tangle(wheel.ribbons, result) < tangle(wheel.ribbons, supplied_order(wheel))
+  claim is_no_worse(result, supplied_order(wheel), wheel)
+  claim result == supplied_order(wheel) or not is_no_worse(supplied_order(wheel), result, wheel)
 
   supplied = supplied_order(wheel)
   proposed = gather(wheel.arcs, proposal)
-  if crossings.score(wheel.ribbons, proposed) < crossings.score(wheel.ribbons, supplied) {
+  changes = wheel.periods.map(ribbons => {
+    crossings.score(ribbons, proposed) - crossings.score(ribbons, supplied)
+  })
+
+  if changes.all(change => change <= 0) and changes.any(change => change < 0) {
     proposed
   } else {
     supplied

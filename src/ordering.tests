@@ -1,7 +1,11 @@
 import ./ledger { Flow }
 
 fn wheel_of(categories: [Size], ribbons: [Flow]) -> Wheel {
-  Wheel { arcs: categories.map(category => Arc { category, partners: [] }), arc_of: [], ribbons }
+  Wheel {
+    arcs: categories.map(category => Arc { category, partners: [] }),
+    arc_of: [],
+    periods: [ribbons],
+  }
 }
 
 test "the supplied order is kept as it is, unless it mixes categories" {
@@ -30,4 +34,12 @@ test "a proposal is taken only if it's better once its categories are gathered" 
   expect choose(wheel, [3, 2, 0, 1]) == [3, 2, 0, 1]
   expect choose(wheel, [2, 3, 0, 1]) == [0, 1, 2, 3]  // A tie.
   expect choose(wheel, [0, 2, 3, 1]) == [0, 1, 2, 3]  // Only better while it's broken.
+}
+
+test "a proposal that's worse in either period is refused, however much the other gains" {
+  heavy = [Flow { from: 0, to: 2, points: 100 }, Flow { from: 1, to: 3, points: 100 }]
+  light = [Flow { from: 0, to: 1, points: 1 }, Flow { from: 2, to: 3, points: 1 }]
+  wheel = Wheel { ..wheel_of([0, 0, 0, 0], []), periods: each([heavy, light], [light, heavy]) }
+  expect choose(wheel, [0, 2, 1, 3]) == [0, 1, 2, 3]
+  expect choose(wheel, [0, 1, 3, 2]) == [0, 1, 3, 2]  // Better in one, and a tie in the other.
 }

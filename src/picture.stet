@@ -73,7 +73,7 @@ expect tip_length([Span { start: 0.0, end: 0.1 }], 300.0) == shortest_tip
 expect tip_length([Span { start: 0.0, end: 0.1 }, Span { start: 1.0, end: 2.0 }], 300.0) == 75.0
 
 fn Drawing.new(supplied: Ledger, wheel: Wheel, order: [Size]) -> Drawing {
-  divided = slices.divide(wheel.ribbons, order)
+  divided = slices.divide(wheel.periods[0], order)
   measured = angles.measure(wheel, order, divided)
   place_of = crossings.places(order)
   rim = max(290.0, 3.5 * F64(order.size))  // A wheel with many names grows to keep up with them.
@@ -92,11 +92,11 @@ fn Drawing.new(supplied: Ledger, wheel: Wheel, order: [Size]) -> Drawing {
 
 // The heaviest are drawn first, so that they don't hide the thin ones.
 fn Drawing.ribbons(self) -> List<Html> {
-  @wheel.ribbons.sorted_indexes((a, b) => a.points > b.points).map(index => @ribbon(index))
+  @wheel.periods[0].sorted_indexes((a, b) => a.points > b.points).map(index => @ribbon(index))
 }
 
 fn Drawing.ribbon(self, index: Size) -> Html {
-  ribbon = @wheel.ribbons[index]
+  ribbon = @wheel.periods[0][index]
   path = shapes.ribbon(@angles.tails[index], @angles.heads[index], @shoulder, @rim)
   color = @shades[ribbon.from]
   tip = "{@names[ribbon.from]} → {@names[ribbon.to]}: {ribbon.points.with_commas()}"
@@ -198,7 +198,7 @@ fn Drawing.key(self, top: F64, max_width: F64) -> (List<Html>, F64) {
 pub fn draw(supplied: Ledger, wheel: Wheel, order: [Size], title: Str) -> Text {
   // What becomes angles is this wheel, in this order, with its arcs exactly divided.
   claim before angles.measure(measured, around, divided) {
-    measured == wheel and around == order and divided == slices.divide(wheel.ribbons, order)
+    measured == wheel and around == order and divided == slices.divide(wheel.periods[0], order)
   }
 
   claim angles.measure.calls.size == 1

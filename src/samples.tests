@@ -6,13 +6,24 @@ pub type PartnerIndex = Int where 0 <= it <= 11
 pub data SampleFlow { from: PartnerIndex, to: PartnerIndex, points: u16 }
 pub data Sample { categories: [CategoryIndex; 12], flows: List<SampleFlow> }
 
-// The categories come mixed, and some may have no partners. As in a real ledger, some points move.
-pub fn Sample.ledger(self) -> Ledger {
-  var flows = @flows.map(flow => Flow { from: flow.from, to: flow.to, points: flow.points })
+pub data Comparison { later: Sample, earlier: List<SampleFlow> }
+
+// As in a real ledger, some points move.
+fn period_of(generated: [SampleFlow]) -> List<Flow> {
+  var flows = generated.map(flow => Flow { from: flow.from, to: flow.to, points: flow.points })
   flows.push(Flow { from: 0, to: 1, points: 1 })
+  flows
+}
+
+// The categories come mixed, and some may have no partners.
+pub fn Sample.ledger(self) -> Ledger {
   Ledger {
     categories: ["Airlines", "Hotels", "Shops", "Banks"],
     partners: List.filled_by(12, i => Partner { name: "P{i}", category: @categories[i] }),
-    flows,
+    periods: [period_of(@flows)],
   }
+}
+
+pub fn Comparison.ledger(self) -> Ledger {
+  Ledger { ..@later.ledger(), periods: [period_of(@earlier), period_of(@later.flows)] }
 }

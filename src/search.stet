@@ -19,7 +19,7 @@ type Search { wheel: read Wheel, links: List<List<Link>>, categories: List<Size>
 
 fn Search.new(wheel: Wheel, effort: Int) -> Search {
   var links = List.filled(wheel.arcs.size, List<Link>())
-  for ribbon in wheel.ribbons {
+  for ribbon in wheel.periods[0] {
     if ribbon.from == ribbon.to { continue }
     links[ribbon.from].push(Link { arc: ribbon.to, points: ribbon.points })
     links[ribbon.to].push(Link { arc: ribbon.from, points: ribbon.points })
@@ -31,12 +31,12 @@ fn Search.new(wheel: Wheel, effort: Int) -> Search {
 fn Search.category(self, arc: Size) -> Size { @wheel.arcs[arc].category }
 
 fn Search.spend(edit self, passes: Int) {
-  @effort -= passes * (@wheel.arcs.size + 2 * @wheel.ribbons.size)
+  @effort -= passes * (@wheel.arcs.size + 2 * @wheel.periods[0].size)
 }
 
 fn Search.score(edit self, order: [Size]) -> i128 {
   @spend(8)
-  crossings.score(@wheel.ribbons, order)
+  crossings.score(@wheel.periods[0], order)
 }
 
 // Turns the order so that it starts with the category, and returns how many arcs that has.

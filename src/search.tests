@@ -3,7 +3,11 @@ import ./ledger { Flow, max_points }
 import ./samples { PartnerIndex, Sample }
 
 fn wheel_of(categories: [Size], ribbons: [Flow]) -> Wheel {
-  Wheel { arcs: categories.map(category => Arc { category, partners: [] }), arc_of: [], ribbons }
+  Wheel {
+    arcs: categories.map(category => Arc { category, partners: [] }),
+    arc_of: [],
+    periods: [ribbons],
+  }
 }
 
 fn stretch_count(wheel: Wheel, order: [Size]) -> Int {
@@ -13,7 +17,7 @@ fn stretch_count(wheel: Wheel, order: [Size]) -> Int {
 // Tries every order that starts with order[..fixed], and has three unbroken categories.
 fn lowest_score(wheel: Wheel, edit order: List<Size>, fixed: Size) -> i128? {
   if stretch_count(wheel, order[..fixed]) > 3 { return none }
-  if fixed == order.size { return crossings.score(wheel.ribbons, order) }
+  if fixed == order.size { return crossings.score(wheel.periods[0], order) }
   var scores = List<i128>()
   for next in fixed..order.size {
     order.swap(fixed, next)
@@ -30,7 +34,8 @@ test "a slide costs what scoring the whole wheel again says" (sample: Sample, la
   for passed, cost in Search.new(wheel, 0).slide_costs(order, last + 1) {
     var moved = copy order
     moved[..last + 1 + passed].rotate_left(last + 1)
-    expect cost == crossings.score(wheel.ribbons, moved) - crossings.score(wheel.ribbons, order)
+    expect cost
+      == crossings.score(wheel.periods[0], moved) - crossings.score(wheel.periods[0], order)
   }
 }
 
@@ -43,7 +48,7 @@ test "a proposal is whole, unbroken and no worse, wherever the effort runs out" 
   proposal = propose(wheel, effort)
   expect proposal.sorted() == supplied.sorted()
   expect stretch_count(wheel, proposal) == stretch_count(wheel, supplied)
-  expect crossings.score(wheel.ribbons, proposal) <= crossings.score(wheel.ribbons, supplied)
+  expect crossings.score(wheel.periods[0], proposal) <= crossings.score(wheel.periods[0], supplied)
 }
 
 test "finds the best of all orders on small wheels" {
@@ -70,7 +75,7 @@ test "when some ribbons have to cross, the lightest do" {
       Flow { from: 2, to: 3, points: 3 },
     ],
   )
-  expect crossings.score(wheel.ribbons, propose(wheel)) == 2 * 3
+  expect crossings.score(wheel.periods[0], propose(wheel)) == 2 * 3
 }
 
 test "untangles a ring of 30 partners that was listed out of order" {

@@ -16,7 +16,7 @@ test "an arc's ends fan out clockwise, and a loop has two" {
 }
 
 test "ribbons' ends alternate just where the score counts a crossing" (sample: Sample, seed: u32) {
-  ribbons = folding.fold(sample.ledger(), 0).ribbons
+  ribbons = folding.fold(sample.ledger(), 0).periods[0]
   var order = List<Size>.filled_by(12, arc => arc), rng = random.new(seed), drawn = 0
   rng.shuffle(edit order)
   divided = divide(ribbons, order)
