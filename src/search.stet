@@ -1,10 +1,14 @@
 // Looks for an order with a low score. It slides each category and each arc to its best place until
 // nothing improves, and then shakes the best order so far and tries again.
 //
+// With two periods, it looks for the lowest sum of their scores, among the orders that are no worse
+// than the supplied one in either.
+//
 // Orders here are circular: one may start anywhere, even inside a category.
 import random
 import ./crossings
 import ./folding { Wheel }
+import ./ledger { Flow }
 import ./ordering
 
 // Effort is counted in arcs and ribbon ends visited and not in time, so that the same input gives
@@ -12,31 +16,72 @@ import ./ordering
 const default_effort = 500_000_000
 const shakes = 300
 
+// What's charged for scoring, in passes over the wheel. These decide where a long search stops, so
+// changing one changes the pictures of large wheels.
+const flip_passes = 16
+const settle_passes = 8
+
 // One end of a ribbon, as seen from the arc at its other end.
 data Link { arc: Size, points: Int }
 
-type Search { wheel: read Wheel, links: List<List<Link>>, categories: List<Size>, effort: Int }
+// Lower is better. `excess` is how far the periods' scores are above the supplied order's. It
+// counts first, so a shake that makes one period worse is led back to an order that's allowed.
+data Rank { excess: i128, total: i128 }
 
-fn Search.new(wheel: Wheel, effort: Int) -> Search {
-  var links = List.filled(wheel.arcs.size, List<Link>())
-  for ribbon in wheel.periods[0] {
+Rank is Ordered
+
+type Search {
+  wheel: read Wheel,
+  links: List<List<List<Link>>>,  // by period, and then by arc
+  categories: List<Size>,
+  supplied_scores: List<i128>,  // by period
+  scores: List<i128>,           // by period, for the order that's being settled
+  effort: Int,
+}
+
+fn links_of(ribbons: [Flow], arc_count: Size) -> List<List<Link>> {
+  var links = List.filled(arc_count, List<Link>())
+  for ribbon in ribbons {
     if ribbon.from == ribbon.to { continue }
     links[ribbon.from].push(Link { arc: ribbon.to, points: ribbon.points })
     links[ribbon.to].push(Link { arc: ribbon.from, points: ribbon.points })
   }
 
-  Search { wheel, links, categories: Set.of(wheel.arcs.map(arc => arc.category)).keys(), effort }
+  links
+}
+
+fn scores_of(wheel: Wheel, order: [Size]) -> List<i128> {
+  wheel.periods.map(ribbons => crossings.score(ribbons, order))
+}
+
+fn Search.new(wheel: Wheel, supplied: [Size], effort: Int) -> Search {
+  scores = scores_of(wheel, supplied)
+  Search {
+    wheel,
+    links: wheel.periods.map(ribbons => links_of(ribbons, wheel.arcs.size)),
+    categories: Set.of(wheel.arcs.map(arc => arc.category)).keys(),
+    supplied_scores: scores,
+    scores,
+    effort,
+  }
 }
 
 fn Search.category(self, arc: Size) -> Size { @wheel.arcs[arc].category }
 
 fn Search.spend(edit self, passes: Int) {
-  @effort -= passes * (@wheel.arcs.size + 2 * @wheel.periods[0].size)
+  @effort -= passes * @wheel.periods.sum(ribbons => @wheel.arcs.size + 2 * ribbons.size)
 }
 
-fn Search.score(edit self, order: [Size]) -> i128 {
-  @spend(8)
-  crossings.score(@wheel.periods[0], order)
+// Ranks the order that's being settled, once each period's score has changed by `change(period)`.
+fn Search.rank(self, change: fn(Size) -> i128) -> Rank {
+  var rank = Rank { excess: 0, total: 0 }
+  for period, score in @scores {
+    changed = score + change(period)
+    rank.excess += max(changed - @supplied_scores[period], 0)
+    rank.total += changed
+  }
+
+  rank
 }
 
 // Turns the order so that it starts with the category, and returns how many arcs that has.
@@ -52,13 +97,13 @@ fn Search.turn_to(self, edit order: List<Size>, category: Size) -> Size {
 
 // The run is the first `size` arcs. Item k of the result is the change in score from moving it past
 // the next k arcs. Only the crossings between its ribbons and the passed arc's change at each step.
-fn Search.slide_costs(self, order: [Size], size: Size) -> List<i128> {
+fn slide_costs(links: [List<Link>], order: [Size], size: Size) -> List<i128> {
   place_of = crossings.places(order)
 
   // before[p] has the points that ribbons between the run and the rest leave at places below p.
   var before = List.filled(order.size + 1, 0)
   for place in 0..size {
-    for link in @links[order[place]] {
+    for link in links[order[place]] {
       if place_of[link.arc] < size { continue }
       before[place + 1] += link.points
       before[place_of[link.arc] + 1] += link.points
@@ -68,9 +113,9 @@ fn Search.slide_costs(self, order: [Size], size: Size) -> List<i128> {
   for place in 0..order.size { before[place + 1] += before[place] }
 
   outward = before[size]
-  var costs: List<i128> = [0], cost: i128 = 0
+  var costs = List.filled(order.size - size + 1, i128(0)), cost: i128 = 0
   for passed in size..order.size {
-    for link in @links[order[passed]] {
+    for link in links[order[passed]] {
       far = place_of[link.arc]
       newly_crossed = if far < size {
         // This ribbon now leaves the run on its other side.
@@ -86,14 +131,14 @@ fn Search.slide_costs(self, order: [Size], size: Size) -> List<i128> {
       cost += i128(link.points) * newly_crossed
     }
 
-    costs.push(cost)
+    costs[passed - size + 1] = cost
   }
 
   costs
 }
 
 // Moves the first `size` arcs to the best gap that `fits` allows, given the categories on its two
-// sides. Returns whether that lowered the score.
+// sides. Returns whether that improved the order.
 fn Search.slide(
   edit self,
   edit order: List<Size>,
@@ -101,15 +146,21 @@ fn Search.slide(
   fits: fn(Size, Size) -> Bool,
 ) -> Bool {
   @spend(1)
-  costs = @slide_costs(order, size)
-  var best = 0
+  costs = @links.map(links => slide_costs(links, order, size))
+  var best = 0, best_rank = @rank(_ => 0)
   for passed in 1..order.size - size {
+    // A better rank takes a lower score in some period, which is much quicker to look for.
+    if costs.all(period => period[passed] >= period[best]) { continue }
     gap = size + passed
-    if costs[passed] < costs[best] and fits(@category(order[gap - 1]), @category(order[gap])) {
+    if not fits(@category(order[gap - 1]), @category(order[gap])) { continue }
+    rank = @rank(period => costs[period][passed])
+    if rank < best_rank {
       best = passed
+      best_rank = rank
     }
   }
 
+  for period, edit score in @scores { score += costs[period][best] }
   order[..size + best].rotate_left(size)
   best > 0
 }
@@ -119,10 +170,11 @@ fn Search.improve_category(edit self, edit order: List<Size>, category: Size) ->
   size = @turn_to(edit order, category)
   var is_flipped = false
   if size > 1 {
-    unflipped = @score(order)
+    @spend(flip_passes)
     order[..size].reverse()
-    is_flipped = @score(order) < unflipped
-    if not is_flipped { order[..size].reverse() }
+    flipped = scores_of(@wheel, order)
+    is_flipped = @rank(period => flipped[period] - @scores[period]) < @rank(_ => 0)
+    if is_flipped { @scores = flipped } else { order[..size].reverse() }
   }
 
   @slide(edit order, size, (left, right) => left != right) or is_flipped
@@ -134,7 +186,7 @@ fn Search.improve_arc(edit self, edit order: List<Size>, arc: Size) -> Bool {
   @slide(edit order, 1, (left, right) => left == category or right == category)
 }
 
-fn Search.settle(edit self, edit order: List<Size>) {
+fn Search.improve_all(edit self, edit order: List<Size>) {
   var has_improved = true
   while has_improved {
     has_improved = false
@@ -150,6 +202,13 @@ fn Search.settle(edit self, edit order: List<Size>) {
   }
 }
 
+fn Search.settle(edit self, edit order: List<Size>) -> Rank {
+  @scores = scores_of(@wheel, order)
+  @improve_all(edit order)
+  @spend(settle_passes)
+  @rank(_ => 0)
+}
+
 // Shuffles one category, and moves it to after another.
 fn Search.shake(self, edit order: List<Size>, edit rng: random.Rng) {
   size = @turn_to(edit order, @categories[rng.below(@categories.size)])
@@ -161,19 +220,17 @@ fn Search.shake(self, edit order: List<Size>, edit rng: random.Rng) {
 
 // The result starts with the same category as the supplied order.
 pub fn propose(wheel: Wheel, effort: Int = default_effort) -> List<Size> {
-  var search = Search.new(wheel, effort), rng = random.new(1)
   var best = ordering.supplied_order(wheel)
-  search.settle(edit best)
-  var best_score = search.score(best)
+  var search = Search.new(wheel, best, effort), rng = random.new(1)
+  var best_rank = search.settle(edit best)
   for _ in 0..shakes {
-    if best_score == 0 or search.effort <= 0 { break }
+    if best_rank.total == 0 or search.effort <= 0 { break }
     var trial = copy best
     for _ in 0..=rng.below(3) { search.shake(edit trial, edit rng) }
-    search.settle(edit trial)
-    trial_score = search.score(trial)
-    if trial_score < best_score {
+    trial_rank = search.settle(edit trial)
+    if trial_rank < best_rank {
       best = trial
-      best_score = trial_score
+      best_rank = trial_rank
     }
   }
 

@@ -1,6 +1,6 @@
 import ./folding { Arc }
 import ./ledger { Flow, max_points }
-import ./samples { PartnerIndex, Sample }
+import ./samples { Comparison, PartnerIndex, Sample }
 
 fn wheel_of(categories: [Size], ribbons: [Flow]) -> Wheel {
   Wheel {
@@ -14,14 +14,26 @@ fn stretch_count(wheel: Wheel, order: [Size]) -> Int {
   order.map(arc => wheel.arcs[arc].category).chunks_by(category => category).size
 }
 
-// Tries every order that starts with order[..fixed], and has three unbroken categories.
-fn lowest_score(wheel: Wheel, edit order: List<Size>, fixed: Size) -> i128? {
+fn allowed_sum(wheel: Wheel, limits: [i128], order: [Size]) -> i128? {
+  var sum: i128 = 0
+  for period, ribbons in wheel.periods {
+    score = crossings.score(ribbons, order)
+    if score > limits[period] { return none }
+    sum += score
+  }
+
+  sum
+}
+
+// Tries every order that starts with order[..fixed], and has three unbroken categories. Returns the
+// lowest sum of scores, among those that keep each period within its limit.
+fn lowest_score(wheel: Wheel, limits: [i128], edit order: List<Size>, fixed: Size) -> i128? {
   if stretch_count(wheel, order[..fixed]) > 3 { return none }
-  if fixed == order.size { return crossings.score(wheel.periods[0], order) }
+  if fixed == order.size { return allowed_sum(wheel, limits, order) }
   var scores = List<i128>()
   for next in fixed..order.size {
     order.swap(fixed, next)
-    if lowest_score(wheel, edit order, fixed + 1) is some(score) { scores.push(score) }
+    if lowest_score(wheel, limits, edit order, fixed + 1) is some(score) { scores.push(score) }
     order.swap(fixed, next)
   }
 
@@ -31,7 +43,7 @@ fn lowest_score(wheel: Wheel, edit order: List<Size>, fixed: Size) -> i128? {
 test "a slide costs what scoring the whole wheel again says" (sample: Sample, last: PartnerIndex) {
   wheel = folding.fold(sample.ledger(), 0)
   order = ordering.supplied_order(wheel)
-  for passed, cost in Search.new(wheel, 0).slide_costs(order, last + 1) {
+  for passed, cost in slide_costs(links_of(wheel.periods[0], order.size), order, last + 1) {
     var moved = copy order
     moved[..last + 1 + passed].rotate_left(last + 1)
     expect cost
@@ -59,7 +71,51 @@ test "finds the best of all orders on small wheels" {
 
   wheel = wheel_of([0, 0, 0, 1, 1, 1, 2, 2], ribbons)
   var order = ordering.supplied_order(wheel)
-  expect lowest_score(wheel, edit order, 0) == crossings.score(ribbons, propose(wheel))
+  expect lowest_score(wheel, [i128.max_value()], edit order, 0)
+    == crossings.score(ribbons, propose(wheel))
+}
+
+test "a proposal for two periods is no worse in either, wherever the effort runs out" (
+  sample: Comparison,
+  effort: u16,
+) {
+  wheel = folding.fold(sample.ledger(), 0)
+  supplied = ordering.supplied_order(wheel)
+  proposal = propose(wheel, effort)
+  expect proposal.sorted() == supplied.sorted()
+  expect stretch_count(wheel, proposal) == stretch_count(wheel, supplied)
+  for ribbons in wheel.periods {
+    expect crossings.score(ribbons, proposal) <= crossings.score(ribbons, supplied)
+  }
+}
+
+test "the scores that are kept while an order settles are its real ones" (sample: Comparison) {
+  wheel = folding.fold(sample.ledger(), 0)
+  var order = ordering.supplied_order(wheel)
+  var search = Search.new(wheel, order, default_effort)
+  _ = search.settle(edit order)
+  expect search.scores == wheel.periods.map(ribbons => crossings.score(ribbons, order))
+}
+
+fn random_period(edit rng: random.Rng) -> List<Flow> {
+  var ribbons = List<Flow>()
+  scale = [1, 1000][rng.below(2)]
+  for _ in 0..rng.between(4, 20) {
+    points = scale * rng.between(1, 30).pow(2)
+    ribbons.push(Flow { from: rng.below(8), to: rng.below(8), points })
+  }
+
+  ribbons
+}
+
+test "finds the lowest sum of the orders that are no worse in either period, on small wheels" {
+  var rng = random.new(each(0..40))
+  categories: List<Size> = each([0, 0, 0, 1, 1, 1, 2, 2], [0, 0, 0, 0, 0, 0, 1, 2])
+  periods: List<List<Flow>> = [random_period(edit rng), random_period(edit rng)]
+  wheel = Wheel { ..wheel_of(categories, []), periods }
+  var order = ordering.supplied_order(wheel)
+  limits = periods.map(ribbons => crossings.score(ribbons, order))
+  expect allowed_sum(wheel, limits, propose(wheel)) == lowest_score(wheel, limits, edit order, 0)
 }
 
 test "when some ribbons have to cross, the lightest do" {
