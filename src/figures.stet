@@ -1,8 +1,11 @@
 // The table of figures, which has each partner's own points, as CSV.
+import ./change
 import ./folding { Wheel }
 import ./ledger { Flow, Ledger }
 
 data Totals { outgoing: Int, incoming: Int }
+
+fn Totals.traffic(self) -> Int { @outgoing + @incoming }
 
 // Returns each partner's totals.
 fn tally(flows: [Flow], partner_count: Size) -> List<Totals> {
@@ -22,13 +25,22 @@ fn cell(name: Str) -> Text {
 }
 
 pub fn to_csv(supplied: Ledger, wheel: Wheel) -> Text {
-  totals = tally(supplied.periods[0], supplied.partners.size)
+  periods = supplied.periods.map(flows => tally(flows, supplied.partners.size))
   arc_names = wheel.arcs.map(arc => cell(arc.name(supplied, name => name)))
-  var text = "partner,category,arc,out,in\n"
+  columns = if periods.size == 1 { "out,in" } else { "out_before,in_before,out,in,change" }
+  var text = "partner,category,arc,{columns}\n"
   for index, partner in supplied.partners {
     category = supplied.categories[partner.category]
     text.add("{cell(partner.name)},{cell(category)},{arc_names[wheel.arc_of[index]]}")
-    text.add(",{totals[index].outgoing},{totals[index].incoming}\n")
+    for totals in periods {
+      text.add(",{totals[index].outgoing},{totals[index].incoming}")
+    }
+
+    if periods is [earlier, later] {
+      text.add(",{change.describe(earlier[index].traffic(), later[index].traffic())}")
+    }
+
+    text.add("\n")
   }
 
   text
