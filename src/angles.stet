@@ -14,6 +14,10 @@ pub fn Span.middle(self) -> F64 { (@start + @end) / 2.0 }
 // These are indexed by arc and by ribbon. A ribbon leaves at its tail, and points at its head.
 pub data Angles { arcs: List<Span>, tails: List<Span>, heads: List<Span> }
 
+// Each arc has a room, which is as long as it gets in any period. In every period, it's drawn in
+// the middle of that.
+pub data Layout { rooms: List<Span>, periods: List<Angles> }
+
 // Returns the gap before each place. On a crowded wheel they all shrink, to leave room for the
 // arcs.
 fn gaps(wheel: Wheel, order: [Size]) -> List<F64> {
@@ -26,23 +30,23 @@ fn gaps(wheel: Wheel, order: [Size]) -> List<F64> {
   wanted.map(gap => gap * scale)
 }
 
-// `divided` has each arc's ends. The wheel has to have some points.
-pub fn measure(wheel: Wheel, order: [Size], divided: [List<End>]) -> Angles {
-  gap_before = gaps(wheel, order)
-  length = divided.sum(ends => ends.sum(end => end.points))
-  per_point = (tau - gap_before.sum()) / F64(length)
+fn length(ends: [End]) -> Int { ends.sum(end => end.points) }
 
+// `starts` has the angle at which each arc starts.
+fn measure_period(
+  divided: [List<End>],
+  ribbon_count: Size,
+  starts: [F64],
+  per_point: F64,
+) -> Angles {
   unset = Span { start: 0.0, end: 0.0 }
   var angles = Angles {
-    arcs: List.filled(order.size, unset),
-    tails: List.filled(wheel.periods[0].size, unset),
-    heads: List.filled(wheel.periods[0].size, unset),
+    arcs: [],
+    tails: List.filled(ribbon_count, unset),
+    heads: List.filled(ribbon_count, unset),
   }
 
-  var angle = -gap_before[0] / 2.0
-  for place, arc in order {
-    start = angle + gap_before[place]
-    angle = start
+  for arc, start in starts {
     for end in divided[arc] {
       // Measuring from the arc's start keeps rounding errors from adding up.
       span = Span {
@@ -54,12 +58,37 @@ pub fn measure(wheel: Wheel, order: [Size], divided: [List<End>]) -> Angles {
         :outgoing => angles.tails[end.ribbon] = span
         :incoming => angles.heads[end.ribbon] = span
       }
-
-      angle = span.end
     }
 
-    angles.arcs[arc] = Span { start, end: angle }
+    angles.arcs.push(Span { start, end: start + F64(length(divided[arc])) * per_point })
   }
 
   angles
+}
+
+// `divided` has the ends, by period and then by arc. The wheel has to have some points.
+pub fn measure(wheel: Wheel, order: [Size], divided: [List<List<End>>]) -> Layout {
+  gap_before = gaps(wheel, order)
+  longest = List.filled_by(order.size, arc => {
+    divided.map(ends => length(ends[arc])).max() else panic("a wheel has a period")
+  })
+
+  per_point = (tau - gap_before.sum()) / F64(longest.sum())
+  var rooms = List.filled(order.size, Span { start: 0.0, end: 0.0 }), angle = -gap_before[0] / 2.0
+  for place, arc in order {
+    start = angle + gap_before[place]
+    angle = start + F64(longest[arc]) * per_point
+    rooms[arc] = Span { start, end: angle }
+  }
+
+  var periods = List<Angles>()
+  for period, ends in divided {
+    starts = List.filled_by(order.size, arc => {
+      rooms[arc].start + F64(longest[arc] - length(ends[arc])) / 2.0 * per_point
+    })
+
+    periods.push(measure_period(ends, wheel.periods[period].size, starts, per_point))
+  }
+
+  Layout { rooms, periods }
 }

@@ -1,7 +1,7 @@
 // Draws the wheel as an SVG file.
 import colors { Color }
 import markup
-import ./angles { Angles, Span }
+import ./angles { Layout, Span }
 import ./crossings
 import ./folding { Arc, Wheel }
 import ./labels { Label }
@@ -30,8 +30,8 @@ type Drawing {
   supplied: read Ledger,
   wheel: read Wheel,
   order: [Size],
-  divided: List<List<End>>,
-  angles: Angles,
+  divided: List<List<List<End>>>,  // by period, and then by arc
+  layout: Layout,
   rim: F64,
   shoulder: F64,
   names: List<Text>,    // by arc
@@ -73,41 +73,45 @@ expect tip_length([Span { start: 0.0, end: 0.1 }], 300.0) == shortest_tip
 expect tip_length([Span { start: 0.0, end: 0.1 }, Span { start: 1.0, end: 2.0 }], 300.0) == 75.0
 
 fn Drawing.new(supplied: Ledger, wheel: Wheel, order: [Size]) -> Drawing {
-  divided = slices.divide(wheel.periods[0], order)
-  measured = angles.measure(wheel, order, divided)
+  divided = wheel.periods.map(ribbons => slices.divide(ribbons, order))
+  layout = angles.measure(wheel, order, divided)
   place_of = crossings.places(order)
   rim = max(290.0, 3.5 * F64(order.size))  // A wheel with many names grows to keep up with them.
+  shoulder = rim - tip_length(layout.periods.flat_map(period => period.heads), rim)
   Drawing {
     supplied,
     wheel,
     order,
-    angles: measured,
+    layout,
     divided,
     rim,
-    shoulder: rim - tip_length(measured.heads, rim),
+    shoulder,
     names: wheel.arcs.map(arc => arc.name(supplied, isolated)),
     shades: List.filled_by(order.size, arc => arc_color(wheel.arcs[arc], place_of[arc])),
   }
 }
 
 // The heaviest are drawn first, so that they don't hide the thin ones.
-fn Drawing.ribbons(self) -> List<Html> {
-  @wheel.periods[0].sorted_indexes((a, b) => a.points > b.points).map(index => @ribbon(index))
+fn Drawing.ribbons(self, period: Size) -> List<Html> {
+  @wheel.periods[period]
+    .sorted_indexes((a, b) => a.points > b.points)
+    .map(index => @ribbon(period, index))
 }
 
-fn Drawing.ribbon(self, index: Size) -> Html {
-  ribbon = @wheel.periods[0][index]
-  path = shapes.ribbon(@angles.tails[index], @angles.heads[index], @shoulder, @rim)
+fn Drawing.ribbon(self, period: Size, index: Size) -> Html {
+  ribbon = @wheel.periods[period][index]
+  measured = @layout.periods[period]
+  path = shapes.ribbon(measured.tails[index], measured.heads[index], @shoulder, @rim)
   color = @shades[ribbon.from]
   tip = "{@names[ribbon.from]} → {@names[ribbon.to]}: {ribbon.points.with_commas()}"
   "<path d=\"{path}\" fill=\"{color}\" stroke=\"{color}\"><title>{tip}</title></path>\n"
 }
 
-fn Drawing.arc(self, arc: Size) -> Html {
-  path = shapes.band(@angles.arcs[arc], @rim + arc_inner, @rim + arc_outer)
+fn Drawing.arc(self, period: Size, arc: Size) -> Html {
+  path = shapes.band(@layout.periods[period].arcs[arc], @rim + arc_inner, @rim + arc_outer)
   color = @shades[arc]
-  outgoing = points_going(@divided[arc], :outgoing).with_commas()
-  incoming = points_going(@divided[arc], :incoming).with_commas()
+  outgoing = points_going(@divided[period][arc], :outgoing).with_commas()
+  incoming = points_going(@divided[period][arc], :incoming).with_commas()
   var tip = "{@names[arc]}: {outgoing} out, {incoming} in"
   partners = @wheel.arcs[arc].partners
   if partners.size > 1 {
@@ -118,11 +122,12 @@ fn Drawing.arc(self, arc: Size) -> Html {
 }
 
 // A thin ring joins each category's arcs.
-fn Drawing.category_rings(self) -> List<Html> {
+fn Drawing.category_rings(self, period: Size) -> List<Html> {
+  spans = @layout.periods[period].arcs
   var rings = List<Html>()
   for arcs in @order.chunks_by(arc => @wheel.arcs[arc].category) {
     category = @wheel.arcs[arcs[0]].category
-    span = Span { start: @angles.arcs[arcs[0]].start, end: @angles.arcs[arcs[arcs.size - 1]].end }
+    span = Span { start: spans[arcs[0]].start, end: spans[arcs[arcs.size - 1]].end }
     path = shapes.band(span, @rim + category_inner, @rim + category_outer)
     name = isolated(@supplied.categories[category])
     rings.push(
@@ -133,27 +138,27 @@ fn Drawing.category_rings(self) -> List<Html> {
   rings
 }
 
-fn Drawing.totals(self, arc: Size) -> Text {
-  outgoing = lettering.short_count(points_going(@divided[arc], :outgoing))
-  incoming = lettering.short_count(points_going(@divided[arc], :incoming))
+fn Drawing.totals(self, period: Size, arc: Size) -> Text {
+  outgoing = lettering.short_count(points_going(@divided[period][arc], :outgoing))
+  incoming = lettering.short_count(points_going(@divided[period][arc], :incoming))
   "{outgoing} out · {incoming} in"
 }
 
 // How far the label reaches to the left or right of the center.
-fn Drawing.label_reach(self, arc: Size, label: Label) -> F64 {
+fn Drawing.label_reach(self, period: Size, arc: Size, label: Label) -> F64 {
   label.anchor.x.abs()
     + 2.0 * label_padding
     + lettering.width(@names[arc], name_size)
-    + lettering.width(@totals(arc), note_size)
+    + lettering.width(@totals(period, arc), note_size)
 }
 
 // The name is next to the leader on either side, with the totals beyond it.
-fn Drawing.label(self, arc: Size, label: Label) -> Html {
+fn Drawing.label(self, period: Size, arc: Size, label: Label) -> Html {
   points = label.leader.map(point => point.pair()).join(" ")
   x = number(label.anchor.x + label.side.sign() * label_padding)
   y = number(label.anchor.y + 0.35 * name_size)
   name: Html = "<tspan>{@names[arc]}</tspan>"
-  totals: Html = "<tspan font-size=\"{note_size}\" fill=\"#667\">{@totals(arc)}</tspan>"
+  totals: Html = "<tspan font-size=\"{note_size}\" fill=\"#667\">{@totals(period, arc)}</tspan>"
   text: Html = match label.side {
     :right => "<text x=\"{x}\" y=\"{y}\">{name}\u{2002}{totals}</text>"
     :left => "<text x=\"{x}\" y=\"{y}\" text-anchor=\"end\">{totals}\u{2002}{name}</text>"
@@ -198,20 +203,23 @@ fn Drawing.key(self, top: F64, max_width: F64) -> (List<Html>, F64) {
 pub fn draw(supplied: Ledger, wheel: Wheel, order: [Size], title: Str) -> Text {
   // What becomes angles is this wheel, in this order, with its arcs exactly divided.
   claim before angles.measure(measured, around, divided) {
-    measured == wheel and around == order and divided == slices.divide(wheel.periods[0], order)
+    measured == wheel
+      and around == order
+      and divided.size == wheel.periods.size
+      and every period, ends in divided { ends == slices.divide(wheel.periods[period], order) }
   }
 
   claim angles.measure.calls.size == 1
 
   drawing = Drawing.new(supplied, wheel, order)
   radius = drawing.rim + category_outer
-  placed = labels.place(drawing.angles.arcs.map(span => span.middle()), radius)
+  placed = labels.place(drawing.layout.rooms.map(room => room.middle()), radius)
 
   // The page grows to hold everything, and keeps the wheel in the middle.
   var reach = max(radius, lettering.width(title, title_size) / 2.0), top = -radius, bottom = radius
   for name in supplied.categories { reach = max(reach, lettering.width(name, name_size) / 2.0) }
   for arc, label in placed {
-    reach = max(reach, drawing.label_reach(arc, label))
+    reach = max(reach, drawing.label_reach(0, arc, label))
     for point in label.leader {
       reach = max(reach, point.x.abs())
       top = min(top, point.y)
@@ -230,15 +238,15 @@ pub fn draw(supplied: Ledger, wheel: Wheel, order: [Size], title: Str) -> Text {
     <title>{isolated(title)}</title>
     <rect x="{x}" y="{y}" width="{width}" height="{height}" fill="#fff"/>
     <g id="ribbons" fill-opacity="0.66" stroke-width="0.4" stroke-linejoin="round">
-    {drawing.ribbons()}</g>
+    {drawing.ribbons(0)}</g>
     <g id="arcs" stroke-width="0.4">
-    {order.map(arc => drawing.arc(arc))}</g>
+    {order.map(arc => drawing.arc(0, arc))}</g>
     <g id="categories">
-    {drawing.category_rings()}</g>
+    {drawing.category_rings(0)}</g>
     <g font-family="Helvetica, Arial, sans-serif" font-size="{name_size}" fill="#223">
     <text y="{number(title_y)}" text-anchor="middle" font-size="{title_size}">{isolated(title)}</text>
     <g id="names">
-    {order.map(arc => drawing.label(arc, placed[arc]))}</g>
+    {order.map(arc => drawing.label(0, arc, placed[arc]))}</g>
     <g id="key">
     {key}</g>
     <text y="{number(explanation_y)}" text-anchor="middle" font-size="{note_size}" fill="#667">{explanation}</text>
