@@ -1,7 +1,7 @@
 // Turns points into angles, which are in radians, clockwise from the top of the wheel.
 import math { tau }
 import ./folding { Wheel }
-import ./slices { End }
+import ./slices { End, total_points }
 
 const arc_gap = 0.012
 const category_gap = 0.07
@@ -29,8 +29,6 @@ fn gaps(wheel: Wheel, order: [Size]) -> List<F64> {
   scale = min(1.0, max_all_gaps / wanted.sum())
   wanted.map(gap => gap * scale)
 }
-
-fn length(ends: [End]) -> Int { ends.sum(end => end.points) }
 
 // `starts` has the angle at which each arc starts.
 fn measure_period(
@@ -60,7 +58,7 @@ fn measure_period(
       }
     }
 
-    angles.arcs.push(Span { start, end: start + F64(length(divided[arc])) * per_point })
+    angles.arcs.push(Span { start, end: start + F64(total_points(divided[arc])) * per_point })
   }
 
   angles
@@ -70,7 +68,7 @@ fn measure_period(
 pub fn measure(wheel: Wheel, order: [Size], divided: [List<List<End>>]) -> Layout {
   gap_before = gaps(wheel, order)
   longest = List.filled_by(order.size, arc => {
-    divided.map(ends => length(ends[arc])).max() else panic("a wheel has a period")
+    divided.map(ends => total_points(ends[arc])).max() else panic("a wheel has a period")
   })
 
   per_point = (tau - gap_before.sum()) / F64(longest.sum())
@@ -84,7 +82,7 @@ pub fn measure(wheel: Wheel, order: [Size], divided: [List<List<End>>]) -> Layou
   var periods = List<Angles>()
   for period, ends in divided {
     starts = List.filled_by(order.size, arc => {
-      rooms[arc].start + F64(longest[arc] - length(ends[arc])) / 2.0 * per_point
+      rooms[arc].start + F64(longest[arc] - total_points(ends[arc])) / 2.0 * per_point
     })
 
     periods.push(measure_period(ends, wheel.periods[period].size, starts, per_point))

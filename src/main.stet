@@ -1,4 +1,4 @@
-// The command: reads the two files, writes the picture or the table, and prints a summary on
+// The command: reads the files, writes the picture or the table, and prints a summary on
 // standard error.
 import cli
 import io
@@ -6,12 +6,12 @@ import system
 import ./crossings { tangle }
 import ./figures
 import ./folding { Percent, Wheel }
-import ./ledger { Ledger }
+import ./ledger { InputError, Ledger }
 import ./ordering
 import ./picture
 import ./search
 
-// The only file that's ever written is --out, and only once it's known to be neither input.
+// The only file that's ever written is --out, and only once it's known to be none of the inputs.
 claim never uses files except [files.read, io.save_or_print]
 
 claim before io.save_or_print(saved, _) {
@@ -20,6 +20,9 @@ claim before io.save_or_print(saved, _) {
       and if saved is some(path) {
         io.is_same_file(first: path, second: options.partners.path()) returned false
           and io.is_same_file(first: path, second: options.flows.path()) returned false
+          and if options.compare is some(earlier) {
+            io.is_same_file(first: path, second: earlier.path()) returned false
+          }
       }
   }
 }
@@ -28,6 +31,7 @@ claim before io.save_or_print(saved, _) {
 data Options {
   partners: cli.File,  // a CSV file with the columns partner and category
   flows: cli.File,  // a CSV file with the columns from, to and points
+  compare: cli.File?,  // the flows of the period before, to draw beside those in FLOWS
   out: cli.File?,  // save the SVG here, and don't print it
   title: Text = "Points moved between partners",  // the heading of the picture
   fold_below: Percent = 1,  // fold partners that have less than this share of the wheel
@@ -38,8 +42,20 @@ data Options {
 Options is cli.Cli {
   partners as "PARTNERS",
   flows as "FLOWS",
+  compare as "--compare EARLIER",
   out as "-o --out FILE",
   fold_below as "--fold-below PERCENT"
+}
+
+fn Options.inputs(self) -> List<cli.File> {
+  var files: List<cli.File> = [@partners, @flows]
+  if @compare is some(earlier) { files.push(earlier) }
+  files
+}
+
+// Periods are only named if there are two.
+fn Options.period_names(self) -> List<Text> {
+  if @compare is some(earlier) { [earlier.text(), @flows.text()] } else { [] }
 }
 
 data Failure { exit_code: u8, message: Text }
@@ -48,21 +64,32 @@ fn read_text(file: cli.File) -> Text {
   io.read_text(file.path()) catch e { fail Failure { exit_code: 2, message: "{e.unquoted()}" } }
 }
 
+fn mistake_in(file: cli.File, error: InputError) -> Failure {
+  Failure { exit_code: 1, message: "{file.text()}: {error.message}" }
+}
+
 fn read_ledger(options: Options) -> Ledger {
   partners_csv = read_text(options.partners)
   flows_csv = read_text(options.flows)
-  ledger.parse(partners_csv, flows_csv) catch e {
+  var supplied = ledger.parse(partners_csv, flows_csv) catch e {
     file = match e.source {
       :partners => options.partners
       :flows => options.flows
     }
 
-    fail Failure { exit_code: 1, message: "{file.text()}: {e.message}" }
+    fail mistake_in(file, e)
   }
+
+  if options.compare is some(earlier) {
+    earlier_csv = read_text(earlier)
+    supplied.add_earlier(earlier_csv) catch e { fail mistake_in(earlier, e) }
+  }
+
+  supplied
 }
 
-fn summary(supplied: Ledger, wheel: Wheel, order: [Size]) -> Text {
-  ribbons = wheel.periods[0]
+fn summary(supplied: Ledger, wheel: Wheel, period: Size, order: [Size]) -> Text {
+  ribbons = wheel.periods[period]
   total = ribbons.sum(ribbon => ribbon.points)
   score = crossings.score(ribbons, order)
   supplied_score = crossings.score(ribbons, ordering.supplied_order(wheel))
@@ -82,7 +109,7 @@ fn summary(supplied: Ledger, wheel: Wheel, order: [Size]) -> Text {
 fn write_picture(options: Options, svg: Str) {
   {
     if options.out is some(out) {
-      for input in [options.partners, options.flows] {
+      for input in options.inputs() {
         if io.is_same_file(out.path(), input.path()) {
           fail Failure { exit_code: 2, message: "--out would overwrite {input.text()}" }
         }
@@ -103,14 +130,14 @@ fn print_table(csv: Str) {
 
 fn run(options: Options) {
   // What's drawn is the ledger that was read, folded at the limit that was asked for.
-  claim before picture.draw(shown, folded, _, _) {
+  claim before picture.draw(shown, folded, _, _, _) {
     any read_ledger(_) returned loaded {
       shown == loaded and folded == folding.fold(loaded, options.fold_below)
     }
   }
 
   // The order that's drawn is whole, unbroken, and no more tangled than the supplied one.
-  claim before picture.draw(_, folded, drawn, _) {
+  claim before picture.draw(_, folded, drawn, _, _) {
     ordering.has_each_arc_once(drawn, folded.arcs)
       and ordering.is_unbroken(drawn, folded.arcs)
       and ordering.is_no_worse(drawn, ordering.supplied_order(folded), folded)
@@ -118,7 +145,7 @@ fn run(options: Options) {
   }
 
   // Nor is it more tangled than the list as it's written, if that keeps its categories unbroken.
-  claim before picture.draw(_, folded, drawn, _) {
+  claim before picture.draw(_, folded, drawn, _, _) {
     if ordering.is_unbroken_as_listed(folded.arcs) {
       every ribbons in folded.periods {
         tangle(ribbons, drawn) <= ordering.listed_tangle(ribbons, folded.arcs)
@@ -139,12 +166,16 @@ fn run(options: Options) {
     ordering.choose(wheel, search.propose(wheel))
   }
 
+  names = options.period_names()
   if options.out is not none or not options.table {
-    write_picture(options, picture.draw(supplied, wheel, order, options.title))
+    write_picture(options, picture.draw(supplied, wheel, order, options.title, names))
   }
 
   if options.table { print_table(figures.to_csv(supplied, wheel)) }
-  io.print_error(summary(supplied, wheel, order))
+  for period in 0..wheel.periods.size {
+    if not names.is_empty() { io.print_error(names[period]) }
+    io.print_error(summary(supplied, wheel, period, order))
+  }
 }
 
 fn main() -> u8 {

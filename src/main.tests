@@ -55,7 +55,7 @@ test "the percentage is the fall as a share of the supplied score, to the neares
   order = ordering.choose(wheel, search.propose(wheel))
   before = crossings.score(wheel.periods[0], ordering.supplied_order(wheel))
   after = crossings.score(wheel.periods[0], order)
-  (scores, change) = summary(supplied, wheel, order).cut_text(", down ")
+  (scores, change) = summary(supplied, wheel, 0, order).cut_text(", down ")
   expect scores.trim().ends_with("Score:    {before} as supplied, {after} as drawn")
   expect (change is none) == (after == before)
   if change is some(percentage) {
@@ -398,5 +398,67 @@ test "with --out, the table is printed only once the picture is saved" with scen
       refused = run_command("{arguments} --table")
       expect refused.exit_code == exit_code and refused.stdout == ""
     }
+  })
+}
+
+// Each argument has a file's rows, with semicolons between them.
+fn write_periods(partners: Str, earlier: Str, later: Str) {
+  write_file("p", "partner,category\n{partners.replace("; ", "\n")}\n")
+  write_file("q1", "from,to,points\n{earlier.replace("; ", "\n")}\n")
+  write_file("q2", "from,to,points\n{later.replace("; ", "\n")}\n")
+}
+
+test "compared wheels are headed by their files, and the later shows each change" with scenarios {
+  with_tool(() => {
+    write_periods("A,X; B,X; C,Y; D,Y; E,Z", "A,B,1000; C,A,1; D,A,1", "A,E,1120; C,D,2")
+    svg = run_command("p q2 --compare ./q1 --keep-order --title Q").stdout
+    texts = svg.split('<').filter_map(tag => {
+      if tag.starts_with("text") or tag.starts_with("tspan") { tag.cut('>').1 } else { none }
+    })
+
+    expect texts
+      .filter(text => not text.is_empty())
+      .join("|")
+      .starts_with(
+        "Q|./q1|1,002 points|A|1.00k out · 2 in|B|0 out · 1.00k in"
+          + "|2 out · 0 in|Other Y (2)|0 out · 0 in|E"
+          + "|q2|1,122 points|A|1.12k out · 0 in · +12%|B|0 out · 0 in · -100%"
+          + "|2 out · 2 in · +100%|Other Y (2)|0 out · 1.12k in · new|E"
+          + "|X|Y|Z|Ribbons "
+      )
+    expect svg.contains("<title>Other Y (2): 2 out, 0 in\nC\nD</title>")
+    expect svg.contains("<title>Other Y (2): 2 out, 2 in, +100%\nC\nD</title>")
+  })
+}
+
+test "a mistake in the earlier period names its file" with scenarios {
+  with_tool(() => {
+    write_periods(
+      "Sky Air,Airlines; Inn,Hotels",
+      "Inn,Sky Air,5; Old Inn,Sky Air,5",
+      "Inn,Sky Air,8",
+    )
+    expect run_command("p q2 --compare q1 --table") == CommandResult {
+      exit_code: 1,
+      stderr: "chordwheel: q1: line 3: \"Old Inn\" isn't in the list of partners\n",
+    }
+
+    expect run_command("p q1 --compare q2") == run_command("p q2 --compare q1")
+    write_file("q1", "from,to,points\nInn,Inn,0\n")
+    expect run_command("p q2 --compare q1")
+      == CommandResult { exit_code: 1, stderr: "chordwheel: q1: no points move between partners\n" }
+    expect run_command("p q2 --compare x")
+      == CommandResult { exit_code: 2, stderr: "chordwheel: x: no such file or folder\n" }
+  })
+}
+
+test "--out overwrites none of a comparison's inputs" with scenarios {
+  with_tool(() => {
+    write_periods("Sky Air,Airlines; Inn,Hotels", "Inn,Sky Air,5", "Inn,Sky Air,8")
+    input = each("p", "q1", "q2")
+    before = read_file(input)
+    expect run_command("p q2 --compare q1 --table -o {input}")
+      == CommandResult { exit_code: 2, stderr: "chordwheel: --out would overwrite {input}\n" }
+    expect read_file(input) == before
   })
 }

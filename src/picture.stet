@@ -1,14 +1,15 @@
-// Draws the wheel as an SVG file.
+// Draws the wheel as an SVG file. With two periods, it's drawn for each, side by side.
 import colors { Color }
 import markup
 import ./angles { Layout, Span }
+import ./change
 import ./crossings
 import ./folding { Arc, Wheel }
 import ./labels { Label }
 import ./ledger { Ledger }
 import ./lettering { isolated }
 import ./shapes { number }
-import ./slices { End, points_going }
+import ./slices { End, points_going, total_points }
 
 // Sizes are in pixels. The rings are measured outward from the rim, where the ribbons end.
 const shortest_tip = 26.0
@@ -19,6 +20,7 @@ const category_outer = 24.0
 const margin = 28.0
 const name_size = 13.0
 const note_size = 11.0
+const heading_size = 17.0
 const title_size = 22.0
 const label_padding = 5.0
 const key_row_height = 22.0
@@ -107,12 +109,19 @@ fn Drawing.ribbon(self, period: Size, index: Size) -> Html {
   "<path d=\"{path}\" fill=\"{color}\" stroke=\"{color}\"><title>{tip}</title></path>\n"
 }
 
+// The later period's totals end in the arc's change, after the separator.
+fn Drawing.change_note(self, period: Size, arc: Size, separator: Str) -> Text {
+  if period == 0 { return "" }
+  (before, after) = (@divided[period - 1][arc], @divided[period][arc])
+  "{separator}{change.describe(total_points(before), total_points(after))}"
+}
+
 fn Drawing.arc(self, period: Size, arc: Size) -> Html {
   path = shapes.band(@layout.periods[period].arcs[arc], @rim + arc_inner, @rim + arc_outer)
   color = @shades[arc]
   outgoing = points_going(@divided[period][arc], :outgoing).with_commas()
   incoming = points_going(@divided[period][arc], :incoming).with_commas()
-  var tip = "{@names[arc]}: {outgoing} out, {incoming} in"
+  var tip = "{@names[arc]}: {outgoing} out, {incoming} in{@change_note(period, arc, ", ")}"
   partners = @wheel.arcs[arc].partners
   if partners.size > 1 {
     for partner in partners { tip.add("\n{isolated(@supplied.partners[partner].name)}") }
@@ -141,7 +150,7 @@ fn Drawing.category_rings(self, period: Size) -> List<Html> {
 fn Drawing.totals(self, period: Size, arc: Size) -> Text {
   outgoing = lettering.short_count(points_going(@divided[period][arc], :outgoing))
   incoming = lettering.short_count(points_going(@divided[period][arc], :incoming))
-  "{outgoing} out · {incoming} in"
+  "{outgoing} out · {incoming} in{@change_note(period, arc, " · ")}"
 }
 
 // How far the label reaches to the left or right of the center.
@@ -165,6 +174,52 @@ fn Drawing.label(self, period: Size, arc: Size, label: Label) -> Html {
   }
 
   "<polyline points=\"{points}\" fill=\"none\" stroke=\"{@shades[arc]}\"/>{text}\n"
+}
+
+// A period's name and its total points. `y` is the total's baseline.
+fn Drawing.heading(self, period: Size, name: Str, y: F64) -> Html {
+  total = @wheel.periods[period].sum(ribbon => ribbon.points).with_noun("point", "points")
+  name_y = number(y - heading_size - label_padding)
+  """
+    <g id="{@id(period, "heading")}" text-anchor="middle">
+    <text y="{name_y}" font-size="{heading_size}">{isolated(name)}</text>
+    <text y="{number(y)}" fill="#667">{total}</text></g>
+
+    """
+}
+
+fn Drawing.is_comparison(self) -> Bool { @wheel.periods.size > 1 }
+
+fn Drawing.id(self, period: Size, group: Str) -> Text {
+  if @is_comparison() { "{["earlier", "later"][period]}-{group}" } else { group }
+}
+
+// Moves the earlier period's part of the picture to the left, and the later one's to the right.
+fn Drawing.side_by_side(self, offset: F64, part: fn(Size) -> Html) -> List<Html> {
+  if not @is_comparison() { return [part(0)] }
+  var parts = List<Html>()
+  for period, x in [-offset, offset] {
+    parts.push("<g transform=\"translate({number(x)} 0)\">\n{part(period)}</g>\n")
+  }
+
+  parts
+}
+
+fn Drawing.rings_and_ribbons(self, period: Size) -> Html {
+  """
+    <g id="{@id(period, "ribbons")}" fill-opacity="0.66" stroke-width="0.4" stroke-linejoin="round">
+    {@ribbons(period)}</g>
+    <g id="{@id(period, "arcs")}" stroke-width="0.4">
+    {@order.map(arc => @arc(period, arc))}</g>
+    <g id="{@id(period, "categories")}">
+    {@category_rings(period)}</g>
+
+    """
+}
+
+fn Drawing.all_labels(self, period: Size, placed: [Label]) -> Html {
+  labeled = @order.map(arc => @label(period, arc, placed[arc]))
+  "<g id=\"{@id(period, "names")}\">\n{labeled}</g>\n"
 }
 
 // Lists the categories in centered rows, from `top` down. Returns the key and where it ends.
@@ -200,7 +255,8 @@ fn Drawing.key(self, top: F64, max_width: F64) -> (List<Html>, F64) {
   (entries, y)
 }
 
-pub fn draw(supplied: Ledger, wheel: Wheel, order: [Size], title: Str) -> Text {
+// `headings` has each period's name if they're compared, and is empty otherwise.
+pub fn draw(supplied: Ledger, wheel: Wheel, order: [Size], title: Str, headings: [Text]) -> Text {
   // What becomes angles is this wheel, in this order, with its arcs exactly divided.
   claim before angles.measure(measured, around, divided) {
     measured == wheel
@@ -215,19 +271,38 @@ pub fn draw(supplied: Ledger, wheel: Wheel, order: [Size], title: Str) -> Text {
   radius = drawing.rim + category_outer
   placed = labels.place(drawing.layout.rooms.map(room => room.middle()), radius)
 
-  // The page grows to hold everything, and keeps the wheel in the middle.
-  var reach = max(radius, lettering.width(title, title_size) / 2.0), top = -radius, bottom = radius
-  for name in supplied.categories { reach = max(reach, lettering.width(name, name_size) / 2.0) }
+  // Each wheel gets the same room, which holds all of its text.
+  var wheel_reach = radius, top = -radius, bottom = radius
+  for name in headings {
+    wheel_reach = max(wheel_reach, lettering.width(name, heading_size) / 2.0)
+  }
+
   for arc, label in placed {
-    reach = max(reach, drawing.label_reach(0, arc, label))
+    for period in 0..wheel.periods.size {
+      wheel_reach = max(wheel_reach, drawing.label_reach(period, arc, label))
+    }
+
     for point in label.leader {
-      reach = max(reach, point.x.abs())
+      wheel_reach = max(wheel_reach, point.x.abs())
       top = min(top, point.y)
       bottom = max(bottom, point.y)
     }
   }
 
-  title_y = top - margin
+  // The page grows to hold everything, and keeps the wheels around its middle.
+  offset = if drawing.is_comparison() { wheel_reach + margin / 2.0 } else { 0.0 }
+  var reach = max(offset + wheel_reach, lettering.width(title, title_size) / 2.0)
+  for name in supplied.categories { reach = max(reach, lettering.width(name, name_size) / 2.0) }
+
+  heading_y = top - margin
+  title_y = if headings.is_empty() { heading_y } else { heading_y - 2.0 * heading_size - margin }
+  wheels = drawing.side_by_side(offset, period => drawing.rings_and_ribbons(period))
+  lettered = drawing.side_by_side(offset, period => {
+    names = drawing.all_labels(period, placed)
+    if headings.is_empty() { return names }
+    "{drawing.heading(period, headings[period], heading_y)}{names}"
+  })
+
   (key, key_end) = drawing.key(bottom + margin, 2.0 * reach)
   explanation_y = key_end + note_size
   page_top = title_y - title_size - margin
@@ -237,17 +312,9 @@ pub fn draw(supplied: Ledger, wheel: Wheel, order: [Size], title: Str) -> Text {
     <svg xmlns="http://www.w3.org/2000/svg" width="{width}" height="{height}" viewBox="{x} {y} {width} {height}">
     <title>{isolated(title)}</title>
     <rect x="{x}" y="{y}" width="{width}" height="{height}" fill="#fff"/>
-    <g id="ribbons" fill-opacity="0.66" stroke-width="0.4" stroke-linejoin="round">
-    {drawing.ribbons(0)}</g>
-    <g id="arcs" stroke-width="0.4">
-    {order.map(arc => drawing.arc(0, arc))}</g>
-    <g id="categories">
-    {drawing.category_rings(0)}</g>
-    <g font-family="Helvetica, Arial, sans-serif" font-size="{name_size}" fill="#223">
+    {wheels}<g font-family="Helvetica, Arial, sans-serif" font-size="{name_size}" fill="#223">
     <text y="{number(title_y)}" text-anchor="middle" font-size="{title_size}">{isolated(title)}</text>
-    <g id="names">
-    {order.map(arc => drawing.label(0, arc, placed[arc]))}</g>
-    <g id="key">
+    {lettered}<g id="key">
     {key}</g>
     <text y="{number(explanation_y)}" text-anchor="middle" font-size="{note_size}" fill="#667">{explanation}</text>
     </g>

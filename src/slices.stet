@@ -7,6 +7,8 @@ pub type Direction = outgoing | incoming
 // One end of a ribbon. It covers `points` of its arc, clockwise from `start`.
 pub data End { ribbon: Size, direction: Direction, start: Int, points: Points }
 
+pub fn total_points(ends: [End]) -> Int { ends.sum(end => end.points) }
+
 pub fn points_going(ends: [End], direction: Direction) -> Int {
   ends.sum(end => if end.direction == direction { end.points } else { 0 })
 }

@@ -14,16 +14,20 @@ if test -w /dev/full; then
   test "$code" = 3
 fi
 
-# Neither input is overwritten, by any name that leads to it.
-for input in partners.csv flows.csv; do
+# No input is overwritten, by any name that leads to it.
+cp flows.csv earlier.csv
+for input in partners.csv flows.csv earlier.csv; do
   cp "$input" before
   ln -sf "$input" symbolic
   ln -f "$input" hard
   for out in "$input" "$PWD/$input" symbolic hard; do
-    code=0
-    "$PROGRAM" partners.csv flows.csv -o "$out" 2> refusal || code=$?
-    test "$code" = 2
-    grep -qxF "chordwheel: --out would overwrite $input" refusal
-    cmp before "$input"
+    for compare in "" --compare=earlier.csv; do
+      if test "$input$compare" = earlier.csv; then continue; fi  # It's no input to this run.
+      code=0
+      "$PROGRAM" partners.csv flows.csv $compare -o "$out" 2> refusal || code=$?
+      test "$code" = 2
+      grep -qxF "chordwheel: --out would overwrite $input" refusal
+      cmp before "$input"
+    done
   done
 done
