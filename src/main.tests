@@ -462,3 +462,163 @@ test "--out overwrites none of a comparison's inputs" with scenarios {
     expect read_file(input) == before
   })
 }
+
+test "only a partner that's minor in both periods is folded" with scenarios {
+  with_tool(() => {
+    write_periods(
+      "Sky Air,Airlines; Hop,Airlines; Inn,Hotels; Pod,Hotels; Lodge,Hotels; Tent,Hotels",
+      "Inn,Sky Air,20; Pod,Sky Air,19; Sky Air,Tent,1; Sky Air,Hop,60",
+      "Inn,Sky Air,50; Lodge,Sky Air,200; Pod,Sky Air,199; Sky Air,Hop,551",
+    )
+    compared = run_command("p q2 --compare q1 --fold-below 10 --table -o wheels.svg")
+    expect compared.exit_code == 0
+    expect compared.stdout == """
+      partner,category,arc,out_before,in_before,out,in,change
+      Sky Air,Airlines,Sky Air,61,39,551,449,+900%
+      Hop,Airlines,Hop,0,60,0,551,+818%
+      Inn,Hotels,Inn,20,0,50,0,+150%
+      Pod,Hotels,Other Hotels (2),19,0,199,0,+947%
+      Lodge,Hotels,Lodge,0,0,200,0,new
+      Tent,Hotels,Other Hotels (2),0,1,0,0,-100%
+
+      """
+    expect compared.stderr == """
+      q1
+      Points:   100 in 4 ribbons
+      Partners: 6 on 5 arcs
+      Score:    0 as supplied, 0 as drawn
+      q2
+      Points:   1,000 in 4 ribbons
+      Partners: 6 on 5 arcs
+      Score:    0 as supplied, 0 as drawn
+
+      """
+  })
+}
+
+test "both wheels get the order with the lowest sum that's no worse in either" with scenarios {
+  with_tool(() => {
+    write_periods(
+      "A,Airlines; B,Airlines; C,Airlines; D,Hotels; E,Hotels; F,Hotels",
+      "A,B,30; A,C,40; B,E,40; C,F,40; E,F,40",
+      "A,F,30; B,E,40; B,F,30; C,E,20; C,F,20",
+    )
+    compared = run_command("p q2 --compare q1 -o wheels.svg")
+    expect compared.exit_code == 0
+    expect compared.stdout == ""
+    expect compared.stderr == """
+      q1
+      Points:   190 in 5 ribbons
+      Partners: 6 on 6 arcs
+      Score:    3200 as supplied, 1200 as drawn, down 62.5%
+      q2
+      Points:   140 in 5 ribbons
+      Partners: 6 on 6 arcs
+      Score:    800 as supplied, 600 as drawn, down 25.0%
+
+      """
+
+    kept = run_command("p q2 --compare q1 --keep-order").stderr
+    expect kept.contains("3200 as supplied, 3200 as drawn\nq2\n")
+    expect kept.ends_with("800 as supplied, 800 as drawn\n")
+  })
+}
+
+test "one period isn't tangled to untangle the other" with scenarios {
+  with_tool(() => {
+    write_periods(
+      "A,Shops; B,Shops; C,Shops; D,Shops",
+      "A,B,5; B,C,5; C,D,5; D,A,5",
+      "A,C,100; B,D,100",
+    )
+    compared = run_command("p q2 --compare q1 -o wheels.svg")
+    expect compared.exit_code == 0
+    expect compared.stdout == ""
+    expect compared.stderr == """
+      q1
+      Points:   20 in 4 ribbons
+      Partners: 4 on 4 arcs
+      Score:    0 as supplied, 0 as drawn
+      q2
+      Points:   200 in 2 ribbons
+      Partners: 4 on 4 arcs
+      Score:    10000 as supplied, 10000 as drawn
+
+      """
+  })
+}
+
+test "the table has each partner's change, as a whole percentage" with scenarios {
+  with_tool(() => {
+    write_periods(
+      "Hub,Airlines; Up,Shops; Down,Shops; Flat,Shops; Dip,Shops; "
+        + "Gone,Shops; Idle,Shops; Fresh,Shops; Turned,Shops",
+      "Up,Hub,200; Down,Hub,200; Flat,Hub,1000; Dip,Hub,1000; Gone,Hub,50; Turned,Hub,80",
+      "Up,Hub,201; Down,Hub,199; Flat,Hub,1004; Dip,Hub,996; Fresh,Hub,7; Hub,Turned,90",
+    )
+    compared = run_command("p q2 --compare q1 --fold-below 0 --table")
+    expect compared.exit_code == 0
+    expect compared.stdout == """
+      partner,category,arc,out_before,in_before,out,in,change
+      Hub,Airlines,Hub,0,2530,90,2407,-1%
+      Up,Shops,Up,200,0,201,0,+1%
+      Down,Shops,Down,200,0,199,0,-1%
+      Flat,Shops,Flat,1000,0,1004,0,0%
+      Dip,Shops,Dip,1000,0,996,0,0%
+      Gone,Shops,Gone,50,0,0,0,-100%
+      Idle,Shops,Idle,0,0,0,0,0%
+      Fresh,Shops,Fresh,0,0,7,0,new
+      Turned,Shops,Turned,80,0,0,90,+13%
+
+      """
+  })
+}
+
+test "each period may have the most points that are allowed" with scenarios {
+  with_tool(() => {
+    write_periods(
+      "A,Airlines; B,Hotels; C,Shops",
+      "A,B,1; C,C,999999999999999999",
+      "A,B,1000000000000000000",
+    )
+    compared = run_command("p q2 --compare q1 --table -o wheels.svg")
+    expect compared.exit_code == 0
+    expect compared.stdout == """
+      partner,category,arc,out_before,in_before,out,in,change
+      A,Airlines,A,1,0,1000000000000000000,0,+99999999999999999900%
+      B,Hotels,B,0,1,0,1000000000000000000,+99999999999999999900%
+      C,Shops,C,999999999999999999,999999999999999999,0,0,-100%
+
+      """
+    expect compared.stderr == """
+      q1
+      Points:   1,000,000,000,000,000,000 in 2 ribbons
+      Partners: 3 on 3 arcs
+      Score:    0 as supplied, 0 as drawn
+      q2
+      Points:   1,000,000,000,000,000,000 in 1 ribbon
+      Partners: 3 on 3 arcs
+      Score:    0 as supplied, 0 as drawn
+
+      """
+  })
+}
+
+// Each period has half of the flows, so neither alone says where every partner belongs.
+test "untangles nearly all of 20 shuffled comparisons that needn't have a crossing" with scenarios {
+  set_time_limit(120s)
+  with_tool(() => {
+    var rng = random.new(1), missed = 0
+    for _ in 0..20 {
+      write_shuffled_wheel(edit rng)
+      flows = read_file("f") else panic("the flows were written")
+      rows = flows.lines()[1..]
+      write_file("q1", "from,to,points\n{rows[..rows.size / 2].join("\n")}")
+      write_file("q2", "from,to,points\n{rows[rows.size / 2..].join("\n")}")
+      summary = run_command("p q2 --compare q1 --fold-below 0").stderr
+      if summary.count(" 0 as drawn") < 2 { missed += 1 }
+    }
+
+    expect missed <= 2
+  })
+}
