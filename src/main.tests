@@ -422,12 +422,12 @@ test "compared wheels are headed by their files, and the later shows each change
       .starts_with(
         "Q|./q1|1,002 points|A|1.00k out · 2 in|B|0 out · 1.00k in"
           + "|2 out · 0 in|Other Y (2)|0 out · 0 in|E"
-          + "|q2|1,122 points|A|1.12k out · 0 in · +12%|B|0 out · 0 in · -100%"
-          + "|2 out · 2 in · +100%|Other Y (2)|0 out · 1.12k in · new|E"
+          + "|q2|1,122 points|A|1.12k out · 0 in (+12%)|B|0 out · 0 in (-100%)"
+          + "|2 out · 2 in (+100%)|Other Y (2)|0 out · 1.12k in (new)|E"
           + "|X|Y|Z|Ribbons "
       )
     expect svg.contains("<title>Other Y (2): 2 out, 0 in\nC\nD</title>")
-    expect svg.contains("<title>Other Y (2): 2 out, 2 in, +100%\nC\nD</title>")
+    expect svg.contains("<title>Other Y (2): 2 out, 2 in (+100%)\nC\nD</title>")
   })
 }
 

@@ -109,11 +109,11 @@ fn Drawing.ribbon(self, period: Size, index: Size) -> Html {
   "<path d=\"{path}\" fill=\"{color}\" stroke=\"{color}\"><title>{tip}</title></path>\n"
 }
 
-// The later period's totals end in the arc's change, after the separator.
-fn Drawing.change_note(self, period: Size, arc: Size, separator: Str) -> Text {
+// The later period's totals end in the arc's change.
+fn Drawing.change_note(self, period: Size, arc: Size) -> Text {
   if period == 0 { return "" }
   (before, after) = (@divided[period - 1][arc], @divided[period][arc])
-  "{separator}{change.describe(total_points(before), total_points(after))}"
+  " ({change.describe(total_points(before), total_points(after))})"
 }
 
 fn Drawing.arc(self, period: Size, arc: Size) -> Html {
@@ -121,7 +121,7 @@ fn Drawing.arc(self, period: Size, arc: Size) -> Html {
   color = @shades[arc]
   outgoing = points_going(@divided[period][arc], :outgoing).with_commas()
   incoming = points_going(@divided[period][arc], :incoming).with_commas()
-  var tip = "{@names[arc]}: {outgoing} out, {incoming} in{@change_note(period, arc, ", ")}"
+  var tip = "{@names[arc]}: {outgoing} out, {incoming} in{@change_note(period, arc)}"
   partners = @wheel.arcs[arc].partners
   if partners.size > 1 {
     for partner in partners { tip.add("\n{isolated(@supplied.partners[partner].name)}") }
@@ -150,7 +150,7 @@ fn Drawing.category_rings(self, period: Size) -> List<Html> {
 fn Drawing.totals(self, period: Size, arc: Size) -> Text {
   outgoing = lettering.short_count(points_going(@divided[period][arc], :outgoing))
   incoming = lettering.short_count(points_going(@divided[period][arc], :incoming))
-  "{outgoing} out · {incoming} in{@change_note(period, arc, " · ")}"
+  "{outgoing} out · {incoming} in{@change_note(period, arc)}"
 }
 
 // How far the label reaches to the left or right of the center.
