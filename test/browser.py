@@ -67,11 +67,11 @@ def is_visible(char):
     return unicodedata.category(char) not in ["Cf", "Zs"]
 
 
-def check_reading_order(partners, flows):
+def check_reading_order(partners, flows, *options):
     """Whichever way a name runs, it stays in one piece, and all else reads from left to right."""
     names = {"".join(filter(is_visible, name)) for partner in partners for name in partner}
     name_or_letter = "|".join([*map(re.escape, sorted(names, key=len, reverse=True)), "."])
-    for measured in lay_out(MEASURE_LETTERS, partners, flows, "--fold-below", "0.01"):
+    for measured in lay_out(MEASURE_LETTERS, partners, flows, "--fold-below", "0.01", *options):
         letters = [Letter(char, left) for char, left in measured if is_visible(char)]
         text = "".join(letter.char for letter in letters)
         pieces = [letters[piece.start():piece.end()] for piece in re.finditer(name_or_letter, text)]
@@ -117,3 +117,14 @@ for char in [*map(chr, codes), *"–—…№™€"]:
 names = list(runs.values())
 check_room(zip(names, names), [(name, name, 1) for name in names])
 check_room([("A", "X")], [("A", "A", 1)], "--title", "ЖЮЩŒ" * 20)
+
+# In a comparison, a change follows a right-to-left name's totals, and wide names and headings face
+# each other.
+earlier = write("earlier.csv", "from to points", [("אל על", "طيران", 700)])
+check_reading_order([("אל על", "Airlines"), ("طيران", "Airlines")], [("אל על", "طيران", 600)],
+                    "--compare", earlier)
+names = [letter * 40 for letter in "WЖЮ@"]
+for file in ["earlier.csv", "Ю" * 120]:
+    earlier = write(file, "from to points", [(name, name, 1) for name in names])
+    check_room(zip(names, names), [(name, name, 10**18 // 4) for name in names],
+               "--compare", earlier)

@@ -12,8 +12,7 @@ def hue_distance(a, b):
     return min((first - second) % 1, (second - first) % 1)
 
 
-def check(partners, *arguments):
-    svg, _, _ = draw(partners, *arguments)
+def check(partners, svg):
     category_of = {row["partner"]: row["category"] for row in read(partners)}
     arcs, rings = bands(svg, "arcs"), bands(svg, "categories")
 
@@ -44,4 +43,5 @@ def check(partners, *arguments):
 
 
 for arguments in hard_wheels():
-    check(*arguments)
+    for wheel in draw(*arguments):
+        check(arguments[0], wheel.svg)

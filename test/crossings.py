@@ -66,8 +66,7 @@ def check_point(ribbon, inner):
     assert all(abs(a + b) / 2 > abs(out[3]) - HAIR for a, b in segments(ribbon.head)), ribbon.tip
 
 
-def check(*arguments):
-    svg, _, score = draw(*arguments)
+def check(svg, score):
     arcs = bands(svg, "arcs")
     place_of = {arc.name: place for place, arc in enumerate(arcs)}
     ribbons = [Ribbon(path, *shape)
@@ -88,4 +87,5 @@ def check(*arguments):
 
 
 for arguments in hard_wheels():
-    check(*arguments)
+    for wheel in draw(*arguments):
+        check(wheel.svg, wheel.drawn_score)

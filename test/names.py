@@ -16,7 +16,7 @@ WIDTHS = {
         667, 667, 722, 722, 667, 611, 778, 722, 278, 500, 667, 556, 833,
         722, 778, 667, 778, 722, 667, 611, 722, 667, 944, 667, 667, 611], strict=True)),
     **dict.fromkeys(" .,", 278), **dict.fromkeys("()·", 333), **dict.fromkeys("<>?", 584),
-    "&": 667, "\u2002": 500,
+    "&": 667, "%": 889, "@": 1015, "\u2002": 500,
 }
 ASCENT, DESCENT = 0.93, 0.23  # With room for an accent on a capital.
 
@@ -77,18 +77,17 @@ def boxes_in(element, size=16.0, offset=0):
 
 
 def check_words(arc, text, is_right):
-    """The name is nearest the wheel, and its totals are the arc's, to three digits."""
+    """The name is nearest the wheel, and its totals are the arc's, to three digits, with any change."""
     name, totals = text.split("\u2002")[::1 if is_right else -1]
     assert name == arc.name
-    shown = re.fullmatch(r"([\d.]+)(\w?) out · ([\d.]+)(\w?) in", totals).groups()
-    exact = re.fullmatch(r"(\d+) out (\d+) in", arc.totals.replace(",", ""))
+    *shown, change = re.fullmatch(r"([\d.]+)(\w?) out · ([\d.]+)(\w?) in(.*)", totals).groups()
+    exact = re.fullmatch(r"(\d+) out (\d+) in" + re.escape(change), arc.totals.replace(",", ""))
     for digits, suffix, points in zip(shown[::2], shown[1::2], map(int, exact.groups())):
         amount = float(digits) * 1000 ** ["", "k", "M", "B", "T"].index(suffix)
         assert abs(amount - points) <= 0.005 * points, text
 
 
-def check(*arguments):
-    svg, _, _ = draw(*arguments)
+def check(svg):
     arcs = bands(svg, "arcs")
     radius = max(band.outer for band in arcs + bands(svg, "categories"))
     x, y, page_width, page_height = map(float, svg.get("viewBox").split())
@@ -97,7 +96,7 @@ def check(*arguments):
         return x < thing.left and thing.right < x + page_width and (
             y < thing.top and thing.bottom < y + page_height)
 
-    # These include the title and the key.
+    # These include the title, the key, and any other wheel's names.
     boxes = dict(boxes_in(svg))
     for box in boxes.values():
         assert box.smallest >= 10, f"{box.text} is too small to read"
@@ -127,4 +126,5 @@ def check(*arguments):
 
 
 for arguments in hard_wheels():
-    check(*arguments)
+    for wheel in draw(*arguments):
+        check(wheel.svg)

@@ -18,8 +18,8 @@ def supplied_order(category_of):
     return sorted(arcs, key=category_of.get)
 
 
-def check(partners, flows, *options, count_crossings=False):
-    svg, supplied_score, drawn_score = draw(partners, flows, *options)
+def check_wheel(wheel, partners, options, count_crossings):
+    svg, flows, _, supplied_score, drawn_score = wheel
     assert drawn_score <= supplied_score
     category_of = {row["partner"]: row["category"] for row in read(partners)}
 
@@ -68,7 +68,13 @@ def check(partners, flows, *options, count_crossings=False):
         lines = [(points, bezier(curve, 12)) for points, curve in ribbons]
         assert drawn_score == sum(a[0] * b[0] for a, b in itertools.combinations(lines, 2)
                                   if lines_cross(a[1], b[1]))
-    return supplied_score, drawn_score
+
+
+def check(partners, flows, *options, count_crossings=False):
+    """Returns the scores of the wheel for `flows`."""
+    for wheel in draw(partners, flows, *options):
+        check_wheel(wheel, partners, options, count_crossings)
+    return wheel.supplied_score, wheel.drawn_score
 
 
 supplied, drawn = check(*EXAMPLE, count_crossings=True)
@@ -92,4 +98,8 @@ rows = [(f"P{rng.randrange(2000)}", f"P{rng.randrange(2000)}", rng.randrange(1, 
 flows = write("flows.csv", "from to points", rows)
 check(many, flows)
 supplied, drawn = check(many, flows, "--fold-below", "0")
+assert drawn < supplied
+earlier = write("earlier.csv", "from to points",
+                [(a, b, rng.randrange(1, 10**9)) for a, b, _ in rows])
+supplied, drawn = check(many, flows, "--compare", earlier, "--fold-below", "0")
 assert drawn < supplied

@@ -9,21 +9,46 @@ import os
 import random
 import re
 import subprocess
+from collections import namedtuple
 from pathlib import Path
 from xml.etree import ElementTree
 
 EXAMPLE = tuple(Path(__file__).resolve().parent.parent / "example" / name
                 for name in ["partners.csv", "flows.csv"])
+EXAMPLE_EARLIER = EXAMPLE[0].with_name("earlier.csv")
 SLACK = 2e-4  # In radians. Coordinates are rounded to a hundredth of a pixel.
 STEPS = 48  # A curve is followed in this many lines.
 HAIR = 0.1  # In pixels. It allows for both of those.
 
 
+# `flows` is its file, and `center` is how far to the right it stands on the page.
+Wheel = namedtuple("Wheel", "svg flows center supplied_score drawn_score")
+
+
 def draw(partners, flows, *options):
+    """Returns each period's wheel, the earlier first.
+
+    Each has the whole picture, moved so that this wheel is at 0, and with its groups named as a
+    single wheel's are.
+    """
     run = subprocess.run([os.environ["PROGRAM"], partners, flows, *options],
                          capture_output=True, check=True, encoding="utf-8")
-    supplied, drawn = re.search(r"(\d+) as supplied, (\d+) as drawn", run.stderr).groups()
-    return ElementTree.fromstring(run.stdout), int(supplied), int(drawn)
+    scores = [map(int, pair)
+              for pair in re.findall(r"(\d+) as supplied, (\d+) as drawn", run.stderr)]
+    if "--compare" not in options:
+        return [Wheel(ElementTree.fromstring(run.stdout), flows, 0, *scores[0])]
+
+    wheels, files = [], [options[options.index("--compare") + 1], flows]
+    for period, file, pair in zip(["earlier", "later"], files, scores, strict=True):
+        svg = ElementTree.fromstring(run.stdout.replace(f' id="{period}-', ' id="'))
+        [move] = {svg.find(f".//*[@id='{name}']/..").get("transform")
+                  for name in ["ribbons", "arcs", "categories", "heading", "names"]}
+        center = float(re.fullmatch(r"translate\((\S+) 0\)", move)[1])
+        x, rest = svg.get("viewBox").split(" ", 1)
+        svg.set("viewBox", f"{float(x) - center} {rest}")
+        svg.set("transform", f"translate({-center} 0)")
+        wheels.append(Wheel(svg, file, center, *pair))
+    return wheels
 
 
 def group(svg, name):
@@ -181,3 +206,50 @@ def hard_wheels():
         flows = [(rng.choice(names), rng.choice(names), int(10 ** rng.uniform(0, 1 + seed % 6)))
                  for _ in range(rng.randrange(1, 25))]
         yield wheel(f"seed {seed}", partners, flows, *(as_listed if seed % 2 else []))
+
+    yield from hard_comparisons()
+
+
+def hard_comparisons():
+    def comparison(name, partners, earlier, later, *options, file="earlier.csv"):
+        print("a comparison:", name, *options, flush=True)
+        return (write("partners.csv", "partner category", partners),
+                write("flows.csv", "from to points", later),
+                "--compare", write(file, "from to points", earlier), *options)
+
+    as_listed = ["--keep-order", "--fold-below", "0"]
+    for options in [[], as_listed]:
+        print("a comparison: the example", *options, flush=True)
+        yield *EXAMPLE, "--compare", EXAMPLE_EARLIER, *options
+
+    yield comparison("one partner", [("A", "X")], [("A", "A", 1)], [("A", "A", 5)])
+
+    # One period dwarfs the other, or they need their room on different arcs.
+    six = list(zip("ABCDEF", "XXYYZZ"))
+    thin = [(a, b, 1) for a, b in "AB BA AC DA BC BE CF EF FD ED FA CC AA DD".split()]
+    for points in [100, 10**17]:
+        for first, second in [("AD", "AD"), ("AD", "BE"), ("AA", "CC"), ("FA", "AB")]:
+            yield comparison(f"{points} points on {first} and then {second}", six,
+                             [(*first, points), *thin], [(*second, points // 2), *thin], *as_listed)
+        yield comparison(f"a rise to {points}", six, thin, [("A", "D", points)], *as_listed)
+        yield comparison(f"a fall from {points}", six, [("A", "D", points)], thin, *as_listed)
+
+    # Long names face each other between the wheels, with the longest changes there are.
+    names = [letter * 40 for letter in "WMЮ@"]
+    few, many = ([(name, name, points) for name in names] for points in [1, 10**18 // 4])
+    yield comparison("long names", zip(names, names), few, many)
+    yield comparison("a long file name", six, thin, thin, file="W&M <" * 45 + ".csv")
+    yield comparison("a long title", six, thin, thin, "--title", "Who Moved My Miles? " * 20 + "Q3")
+
+    # The names pile up above the wheel, under its heading.
+    crowd = [(f"Tiny {i}", "Crowd") for i in range(70)]
+    yield comparison("a crowd", [*crowd, ("Big", "Last")], [("Big", "Big", 1000)],
+                     [("Big", "Big", 500), ("Tiny 3", "Tiny 60", 1)], *as_listed)
+
+    for seed in range(20):
+        rng = random.Random(seed)
+        names = [f"P{i}" for i in range(rng.randrange(2, 25))]
+        partners = [(name, f"C{rng.randrange(5)}") for name in names]
+        periods = [[(rng.choice(names), rng.choice(names), int(10 ** rng.uniform(0, 1 + seed % 6)))
+                    for _ in range(rng.randrange(1, 25))] for _ in range(2)]
+        yield comparison(f"seed {seed}", partners, *periods, *(as_listed if seed % 2 else []))
