@@ -47,12 +47,6 @@ Options is cli.Cli {
   fold_below as "--fold-below PERCENT"
 }
 
-fn Options.inputs(self) -> List<cli.File> {
-  var files: List<cli.File> = [@partners, @flows]
-  if @compare is some(earlier) { files.push(earlier) }
-  files
-}
-
 // Periods are only named if there are two.
 fn Options.period_names(self) -> List<Text> {
   if @compare is some(earlier) { [earlier.text(), @flows.text()] } else { [] }
@@ -106,14 +100,18 @@ fn summary(supplied: Ledger, wheel: Wheel, period: Size, order: [Size]) -> Text 
     """
 }
 
+fn protect_input(input: cli.File, out: cli.File) {
+  if io.is_same_file(out.path(), input.path()) {
+    fail Failure { exit_code: 2, message: "--out would overwrite {input.text()}" }
+  }
+}
+
 fn write_picture(options: Options, svg: Str) {
   {
     if options.out is some(out) {
-      for input in options.inputs() {
-        if io.is_same_file(out.path(), input.path()) {
-          fail Failure { exit_code: 2, message: "--out would overwrite {input.text()}" }
-        }
-      }
+      protect_input(options.partners, out)
+      protect_input(options.flows, out)
+      if options.compare is some(earlier) { protect_input(earlier, out) }
     }
 
     io.save_or_print(options.out?.path(), add => add(svg))
