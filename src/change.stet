@@ -13,6 +13,10 @@ fn percent_moved(before: Traffic, after: Traffic) -> i128 {
 }
 
 pub fn describe(before: Traffic, after: Traffic) -> Text {
+  // A fall is never shown as a rise, nor a rise as a fall.
+  claim if result.starts_with("+") { after > before }
+  claim if result.starts_with("-") { after < before }
+
   if before == 0 {
     return if after == 0 { "0%" } else { "new" }
   }

@@ -1,6 +1,6 @@
 // The table of figures, which has each partner's own points, as CSV.
 import ./change
-import ./folding { Wheel }
+import ./folding { Wheel, received, sent }
 import ./ledger { Flow, Ledger }
 
 data Totals { outgoing: Int, incoming: Int }
@@ -9,6 +9,11 @@ fn Totals.traffic(self) -> Int { @outgoing + @incoming }
 
 // Returns each partner's totals.
 fn tally(flows: [Flow], partner_count: Size) -> List<Totals> {
+  claim result.size == partner_count
+  claim every partner, totals in result {
+    totals.outgoing == sent(flows, partner) and totals.incoming == received(flows, partner)
+  }
+
   var totals = List.filled(partner_count, Totals { outgoing: 0, incoming: 0 })
   for flow in flows {
     totals[flow.from].outgoing += flow.points

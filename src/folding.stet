@@ -1,4 +1,6 @@
 // Turns partners into arcs and flows into ribbons, folding each category's minor partners together.
+part proofs/folding
+
 import ./ledger { Flow, Ledger, Partner }
 
 pub type Percent = Decimal(2) where 0 <= it <= 100
@@ -16,11 +18,16 @@ pub fn Arc.name(self, supplied: Ledger, write: fn(Str) -> Text) -> Text {
 // partner's arc.
 pub data Wheel { arcs: List<Arc>, arc_of: List<Size>, periods: List<List<Flow>> }
 
-// The points that leave a partner or an arc, plus those that reach it.
-pub spec fn traffic_at(flows: [Flow], at: Int) -> Int {
+pub spec fn sent(flows: [Flow], at: Int) -> Int {
   flows.sum(flow => if flow.from == at { flow.points } else { 0 })
-    + flows.sum(flow => if flow.to == at { flow.points } else { 0 })
 }
+
+pub spec fn received(flows: [Flow], at: Int) -> Int {
+  flows.sum(flow => if flow.to == at { flow.points } else { 0 })
+}
+
+// The points that leave a partner or an arc, plus those that reach it.
+pub spec fn traffic_at(flows: [Flow], at: Int) -> Int { sent(flows, at) + received(flows, at) }
 
 fn traffic(flows: [Flow], count: Size) -> List<Int> {
   claim result.size == count
@@ -142,6 +149,10 @@ fn merge(flows: [Flow]) -> List<Flow> {
   }
 
   claim result.sum(flow => flow.points) == flows.sum(flow => flow.points)
+  claim every at: Int {
+    sent(result, at) == sent(flows, at) and received(result, at) == received(flows, at)
+  }
+
   claim is_merged(result)
   claim every ribbon in result {
     any flow in flows { flow.from == ribbon.from and flow.to == ribbon.to }
@@ -163,6 +174,11 @@ fn merge(flows: [Flow]) -> List<Flow> {
 
     invariant every from: Int, to: Int {
       points_between(merged, from, to) == points_between(flows[..done], from, to)
+    }
+
+    invariant every at: Int {
+      sent(merged, at) == sent(flows[..done], at)
+        and received(merged, at) == received(flows[..done], at)
     }
 
     if flow.points == 0 { continue }
@@ -194,8 +210,28 @@ spec fn carries(ribbons: [Flow], flows: [Flow], arcs: [Arc]) -> Bool {
     }
 }
 
+// What an arc sends and receives is what its partners do.
+spec fn adds_up(ribbons: [Flow], flows: [Flow], arc_of: [Size], arc: Int) -> Bool {
+  partners = range_list(0, arc_of.size)
+  sent(ribbons, arc) == partners.sum(at => if arc_of[at] == arc { sent(flows, at) } else { 0 })
+    and received(ribbons, arc)
+      == partners.sum(at => if arc_of[at] == arc { received(flows, at) } else { 0 })
+}
+
 fn ribbons_of(flows: [Flow], arc_of: [Size]) -> List<Flow> {
-  merge(flows.map(flow => Flow { ..flow, from: arc_of[flow.from], to: arc_of[flow.to] }))
+  claim is_merged(result)
+  claim every arcs: List<Arc> {
+    if lists_match(arcs, arc_of) { carries(result, flows, arcs) }
+  }
+
+  claim every arc: Int { adds_up(result, flows, arc_of, arc) }
+
+  moved = flows.map(flow => Flow { ..flow, from: arc_of[flow.from], to: arc_of[flow.to] })
+  prove every arc: Int { adds_up(moved, flows, arc_of, arc) } by {
+    regrouping_adds_up(moved, flows, arc_of, arc)
+  }
+
+  merge(moved)
 }
 
 // Folds the partners whose arcs would take up less than `below` percent of every period's wheel.
@@ -232,6 +268,12 @@ pub fn fold(supplied: Ledger, below: Percent) -> Wheel {
   }
 
   claim follows_partners(result.arcs)
+  claim result.arc_of.size == supplied.partners.size and lists_match(result.arcs, result.arc_of)
+  claim every period, ribbons in result.periods {
+    every arc in 0..result.arcs.size {
+      adds_up(ribbons, supplied.periods[period], result.arc_of, arc)
+    }
+  }
 
   (arcs, arc_of) = assign_arcs(supplied.partners, find_minor(supplied, below))
   periods = supplied.periods.map(flows => ribbons_of(flows, arc_of))

@@ -156,6 +156,17 @@ fn run(options: Options) {
     picture.draw.calls.size == if options.table and options.out is none { 0 } else { 1 }
   }
 
+  // The table is of the same ledger and arcs, and has to wait until any picture is saved.
+  claim before figures.to_csv(listed, folded) {
+    any read_ledger(_) returned loaded {
+      listed == loaded and folded == folding.fold(loaded, options.fold_below)
+    }
+  }
+
+  claim before print_table(_) {
+    options.table and (options.out is none or io.save_or_print returned _)
+  }
+
   supplied = read_ledger(options)
   wheel = folding.fold(supplied, options.fold_below)
   order = if options.keep_order {
