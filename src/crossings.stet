@@ -101,7 +101,7 @@ pub fn score(ribbons: [Flow], order: [Size]) -> i128 {
   var ends = PrefixSums { nodes: List.filled(order.size, 0) }, total: i128 = 0
 
   prove every chord in chords { chord.first <= chord.last < order.size }
-  prove every chord in chords { 0 <= chord.first * order.size <= 1 << 62 }
+  prove every chord in chords { 0 <= chord.first * order.size <= 1 << 62 }  // The keys fit.
   prove is_swept(chords)  // So a chord comes after all of those that enter it.
   proof reordered(chords, unsorted)
   prove every end in 0..=order.size { prefix(ends.nodes, end) == 0 } by {

@@ -126,6 +126,7 @@ fn has_whole_categories(order: [Size], arcs: [Arc]) -> Bool {
 
   var seen = Set<Size>()
   for place, arc in order {
+    // `seen` has just the categories of the arcs so far.
     invariant every done in 0..place { seen.has(arcs[order[done]].category) }
     invariant every category in seen {
       any done in 0..place { arcs[order[done]].category == category }
