@@ -148,15 +148,16 @@ fn Search.slide(
   @spend(1)
   costs = @links.map(links => slide_costs(links, order, size))
   var best = 0, best_rank = @rank(_ => 0)
-  for passed in 1..order.size - size {
-    // A better rank takes a lower score in some period, which is much quicker to look for.
-    if costs.all(period => period[passed] >= period[best]) { continue }
-    gap = size + passed
-    if not fits(@category(order[gap - 1]), @category(order[gap])) { continue }
-    rank = @rank(period => costs[period][passed])
-    if rank < best_rank {
-      best = passed
-      best_rank = rank
+  for period_costs in costs {
+    for passed, cost in period_costs[..order.size - size] {
+      if cost >= 0 { continue }  // A gap can only be better if it lowers some period's score.
+      gap = size + passed
+      if not fits(@category(order[gap - 1]), @category(order[gap])) { continue }
+      rank = @rank(period => costs[period][passed])
+      if rank < best_rank {
+        best = passed
+        best_rank = rank
+      }
     }
   }
 
