@@ -53,9 +53,10 @@ None.
 - `--out` refuses to overwrite any input, even through a link.
 - An earlier period with no points at all is refused, as any flows file is. If both periods' files
   have mistakes, the one in FLOWS is reported.
-- An arc's change is shown after its totals, both beside its name and in its tooltip. A folded arc's
-  is the change in all of its partners' points together.
+- An arc's change is shown in brackets after its totals, both beside its name and in its tooltip. A
+  folded arc's is the change in all of its partners' points together.
 - A change is only rounded, so a fall of 99.5% or more is "-100%" even if some points are left.
 - On compared wheels, a category's ring runs from its first arc to its last as they're drawn in that
   period, and all ribbons' tips are equally long.
+- A byte in a file's name that isn't UTF-8 is shown as an escape, in its heading and in the summary.
 - In the table, a line break is a line feed or a carriage return. No other character gets a cell quoted.

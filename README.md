@@ -17,24 +17,70 @@ In a browser, hover over a ribbon or an arc for its exact points, and for who wa
 
 | Option | Meaning |
 |-|-|
-| `-o FILE`, `--out FILE` | Save the SVG there. Without this, it's printed. |
+| `--compare EARLIER` | Draw the period before, from the flows file EARLIER, beside the one in FLOWS. |
+| `-o FILE`, `--out FILE` | Save the SVG there. Without this or `--table`, it's printed. |
 | `--title TEXT` | The heading of the picture. |
 | `--fold-below PERCENT` | Fold partners whose points in and out are less than this share of the wheel. The default is 1, and 0 folds nobody. |
-| `--keep-order` | Draw the supplied order, for comparison. |
+| `--keep-order` | Draw the supplied order, and don't search for a better one. |
+| `--table` | Print each partner's figures as CSV, in place of the picture. |
 
 It exits with 1 for a mistake in the data, 2 for a bad option or a file that can't be read, and 3 if
-the picture can't be written. A closed pipe ends it quietly, with 141.
+the picture or the table can't be written. A closed pipe ends it quietly, with 141.
+
+## Comparing two periods
+
+    tmp/main example/partners.csv example/flows.csv --compare example/earlier.csv -o tmp/wheels.svg
+
+That draws two wheels under one title, the earlier on the left, and prints a summary of each:
+
+    example/earlier.csv
+    Points:   584,179,000 in 71 ribbons
+    Partners: 29 on 24 arcs
+    Score:    51622917885000000 as supplied, 27986199182000000 as drawn, down 45.8%
+    example/flows.csv
+    Points:   674,117,000 in 71 ribbons
+    Partners: 29 on 24 arcs
+    Score:    71440388085000000 as supplied, 38366189551000000 as drawn, down 46.3%
+
+The wheels have the same arcs, in the same places and shades, and a point is equally wide on both. So
+Harbor Inns' arc is nearly twice as long on the right, where its totals read "49.5M out · 42.2M in
+(+95%)". Scoot's has shrunk, and leaves its room mostly empty. Zipline Rentals is a hairline on the
+left, and "(new)" on the right.
+
+- A partner is folded only if it's below the limit in both periods, each measured against its own total.
+- The order is never worse than the supplied one on either wheel. Among such orders, the search looks
+  for the lowest sum of the two scores.
+- A change is in the points out plus in, as a whole percentage of the earlier figure. Halves round away
+  from zero. No change is "0%", and a rise from nothing is "new".
+
+## The table
+`--table` prints a row for every listed partner, with its own points even if it's folded. The picture
+is then only made if there's an `--out` to save it in.
+
+    tmp/main example/partners.csv example/flows.csv --compare example/earlier.csv --table
+
+Here are the header and three of the rows:
+
+    partner,category,arc,out_before,in_before,out,in,change
+    Polar Link,Airlines,Other Airlines (2),3247000,2807000,4471000,5425000,+63%
+    Zipline Rentals,Car hire,Zipline Rentals,0,0,17977000,0,new
+    Scoot,Car hire,Scoot,18143000,0,4004000,0,-78%
+
+Without `--compare`, the columns are `partner,category,arc,out,in`. Points from a partner to itself
+count as both out and in. Names are as first listed, with nothing added, so a spreadsheet may run one
+that starts with = as a formula.
 
 ## Input
-Two CSV files in UTF-8, each with a header. Other columns are ignored.
+CSV files in UTF-8, each with a header. Other columns are ignored.
 
 - **Partners** has `partner` and `category`. Its rows are the supplied order, clockwise from the top.
   A list may end in the category that it starts with, and is then turned so that this category starts
   at the top. If it mixes categories in any other way, each is first gathered behind its first partner.
 - **Flows** has `from`, `to` and `points`. Points are whole numbers, in digits only, and add up to at
-  most 10^18. Rows with the same `from` and `to` are added together.
+  most 10^18. Rows with the same `from` and `to` are added together. An earlier period's file is the
+  same, with a limit of its own.
 
-In both files, a partner's or a category's name matches whatever its case, and whatever white space is
+In every file, a partner's or a category's name matches whatever its case, and whatever white space is
 at its ends. Inside it, any run of white space matches one space, including tabs, line breaks and
 no-break spaces. An accented letter matches whether it's typed as one character or two. A name is
 shown as it was first listed.
@@ -52,10 +98,11 @@ arcs it stops after a few seconds' work. The same input always gives the same pi
 ## What's proved, and what's tested
 The proofs about the wheel start from the partners and flows that were read, and stop at whole points,
 before anything becomes an angle or SVG. They cover every run that finishes, and don't rule out a crash.
+In a comparison, there's one list of arcs and one order, and each rule holds for each period.
 
 Proved:
-- **Folding.** Every partner is in exactly one arc, of its own category. Only partners below the limit
-  are folded, and all of a category's partners that are below it share one arc.
+- **Folding.** Every partner is in exactly one arc, of its own category. Only partners that are below
+  the limit in every period are folded, and all of a category's that are share one arc.
 - **Ribbons.** No points are lost. The points from one arc to another are all that their partners sent
   that way, on at most one ribbon, and no ribbon is empty.
 - **Dividing an arc.** Each ribbon has exactly one tail, on the arc that it leaves, and one head, on
@@ -69,32 +116,40 @@ Proved:
   as they first appear, and each one's arcs as they're listed.
 - **The order** that's handed to the drawing code, with that folded wheel, has every arc once and
   every category unbroken, whatever the search proposes. With `--keep-order` it's the supplied one.
+- **The table** is made from the same flows and arcs as the picture. The points out and in that are
+  counted for a partner are all of its own, and those of an arc's partners add up to the arc's. With
+  `--out`, it isn't printed until the picture is saved. Putting the figures in their cells is only tested.
+- **A change's** percentage is the nearest whole one, with halves away from zero. Only a rise gets a
+  plus, and only a fall a minus. Which figures it's given, and the rest of its wording, are only tested.
 - **Saving.** The only file that the program saves is `--out`, and only after the system has said that
-  it's neither input. That a link to an input counts as that input is only tested. Where the shell
-  sends what's printed, as with `>> partners.csv`, isn't checked.
+  it's none of the inputs. That a link to an input counts as that input is only tested. Where the
+  shell sends what's printed, as with `>> partners.csv`, isn't checked.
 
 Checked on every run: the search's order is scored against the supplied one, and only used if it's
-better. It's proved that a worse one can't get past that check to the drawing code. Both are orders
-of the folded wheel with unbroken categories. The list itself may score better if it mixes its
-categories, or before it's folded.
+better. It's proved that one that's worse in any period can't get past that check to the drawing code.
+Both are orders of the folded wheel with unbroken categories. The list itself may score better if it
+mixes its categories, or before it's folded.
 
 Only tested:
 - Reading the files and the options, matching names, printing the summary, and what's saved in `--out`.
 - How well the search does. It's compared with every possible order of some small wheels. Of 50
   shuffled wheels of 50 arcs that each have an order with no crossings, it may miss that on at most 5.
+  Comparisons are tried in both ways too, and it may miss at most 2 of 20.
 - That the ends on one arc are in an order that adds no crossing.
 - The picture. The scripts in test/ measure the built program's SVG, on the example and on some 50
   other wheels. Those have very wide ribbons, large loops, crowds of tiny arcs, long names or random
-  flows.
+  flows. They do the same for both wheels of some 40 comparisons.
+- That compared wheels are drawn at one scale, with their arcs in the same places.
 
 | Script | What it checks in the picture |
 |-|-|
 | picture.py | The arcs and the ribbons' ends match the input, at one scale. |
 | crossings.py | Two ribbons' outlines overlap just where the score counts a crossing, to a tenth of a pixel. Heads are pointed. |
-| names.py | No text touches another, a leader, the wheel or the page's edge. Each leader runs from the middle of its arc to that arc's name and totals, and crosses no other. |
+| names.py | No text touches another, a leader, a wheel or the page's edge. Each leader runs from the middle of its arc to that arc's name and totals, and crosses no other. |
 | colors.py | A ribbon has the color of the arc that it leaves. A ring covers just its category's arcs, and the key shows the rings' colors. |
+| comparison.py | Compared wheels have the same size, scale, names, shades and middles. Their headings, totals and changes, and the table, match the input. |
 | browser.py | In Chromium, a right-to-left name doesn't reorder its label or a tooltip, and names of any Latin, Greek or Cyrillic letter in use stay on the page and clear of each other. It's skipped where there's no Chromium. |
 
 names.py sizes text as Helvetica or Arial would. The viewer picks the font, and the picture only
 estimates widths. So in a much wider font, or if it's full of signs that are wider than Ю, a name
-could run off the page, or into the next in the key.
+could run off the page, into the next in the key, or into the other wheel's names.
