@@ -7,9 +7,11 @@ None.
 1. Each partner's arc is exactly divided among its incoming and outgoing points, with no gap and no
    overlap, and a point is equally wide everywhere on the wheel.
 2. Only small partners are folded together, and only with others of their own category. In a
-   comparison, they have to be small in both periods, each measured against its own total.
+   comparison, they have to be small in both periods, each measured against its own total. The
+   partner that `--first` names is never folded.
 3. No points are lost, invented or sent the wrong way between the input and the ribbons.
-4. Every partner is on the wheel once, and every category is one unbroken stretch of it.
+4. Every partner is on the wheel once, and every category is one unbroken stretch of it. With
+   `--first`, that partner's category may stretch across the top.
 5. The final order never scores worse than the supplied one, with both scored on the folded wheel.
    In a comparison, that holds for each period by itself.
 6. Ribbons cross in the picture only where the score counts a crossing.
@@ -23,6 +25,8 @@ None.
 11. In each period, the table's rows for an arc add up to exactly the points out and in that are
     drawn on it.
 12. A run that's refused, or can't save its picture, prints no table.
+13. The partner that `--first` names has an arc of its own, which is the first clockwise from the top
+    on every wheel that's drawn. Nothing else marks it out.
 
 ## Other rules that a user would notice
 - Headers match whatever their case or surrounding spaces.
@@ -45,8 +49,13 @@ None.
 - A name or title in a right-to-left script reads that way, and the text around it from left to right.
 - A partner with no points that isn't folded keeps its name, on a hairline arc.
 - The search may miss the best order. If it only ties with the supplied order, that one is drawn.
-- The first category that's listed always starts at the top. In a comparison, that may be with room
-  that its first arc only needs in the other period.
+- Without `--first`, the first category that's listed starts at the top.
+- `--first` turns the whole wheel once its order is settled, even with `--keep-order`, and turning
+  changes no score. Any arcs of the partner's category that came before it end up just left of the
+  top, under the same ring, and with only the usual gap between a category's arcs.
+- In a comparison, the wheel may start with room that its first arc only needs in the other period.
+- The refusal of a `--first` quotes the name as it was typed. An empty one is refused like any other.
+  That comes ahead of refusing an `--out` that's an input.
 - A ribbon has the color of the arc that it leaves. Arcs are shades of their category's hue.
 - A thin ring joins each category's arcs, and the key shows the rings' colors, in the listed order.
   No two of the first fifty categories share a color, though beyond ten they start to look alike.
