@@ -47,8 +47,9 @@ spec fn is_small(flows: [Flow], partner: Int, below: Percent) -> Bool {
   traffic_at(flows, partner) * 10_000 < below.units * 2 * flows.sum(flow => flow.points)
 }
 
-spec fn is_minor(supplied: Ledger, partner: Int, below: Percent) -> Bool {
-  every flows in supplied.periods { is_small(flows, partner, below) }
+spec fn is_minor(supplied: Ledger, partner: Int, below: Percent, spared: Size?) -> Bool {
+  not (spared is some(named) and named == partner)
+    and every flows in supplied.periods { is_small(flows, partner, below) }
 }
 
 fn find_small(flows: [Flow], count: Size, below: Percent) -> List<Bool> {
@@ -59,12 +60,16 @@ fn find_small(flows: [Flow], count: Size, below: Percent) -> List<Bool> {
   traffic(flows, count).map(points => i128(points) * 10_000 < limit)
 }
 
-fn find_minor(supplied: Ledger, below: Percent) -> List<Bool> {
+fn find_minor(supplied: Ledger, below: Percent, spared: Size?) -> List<Bool> {
   claim result.size == supplied.partners.size
-  claim every partner in 0..result.size { result[partner] == is_minor(supplied, partner, below) }
+  claim every partner in 0..result.size {
+    result[partner] == is_minor(supplied, partner, below, spared)
+  }
 
   by_period = supplied.periods.map(flows => find_small(flows, supplied.partners.size, below))
-  List.filled_by(supplied.partners.size, partner => by_period.all(small => small[partner]))
+  List.filled_by(supplied.partners.size, partner => {
+    spared != partner and by_period.all(small => small[partner])
+  })
 }
 
 // The arcs list just those partners that `arc_of` sends to them.
@@ -235,7 +240,8 @@ fn ribbons_of(flows: [Flow], arc_of: [Size]) -> List<Flow> {
 }
 
 // Folds the partners whose arcs would take up less than `below` percent of every period's wheel.
-pub fn fold(supplied: Ledger, below: Percent) -> Wheel {
+// The `spared` partner keeps an arc of its own, however small it is.
+pub fn fold(supplied: Ledger, below: Percent, spared: Size? = none) -> Wheel {
   claim result.periods.size == supplied.periods.size
   claim every period, ribbons in result.periods {
     carries(ribbons, supplied.periods[period], result.arcs) and is_merged(ribbons)
@@ -250,7 +256,7 @@ pub fn fold(supplied: Ledger, below: Percent) -> Wheel {
     every partner in arc.partners {
       partner < supplied.partners.size
         and supplied.partners[partner].category == arc.category
-        and (arc.partners.size == 1 or is_minor(supplied, partner, below))
+        and (arc.partners.size == 1 or is_minor(supplied, partner, below, spared))
     }
   }
 
@@ -259,8 +265,8 @@ pub fn fold(supplied: Ledger, below: Percent) -> Wheel {
     every partner in arc.partners {
       every other, listed in supplied.partners {
         if listed.category == arc.category
-            and is_minor(supplied, partner, below)
-            and is_minor(supplied, other, below) {
+            and is_minor(supplied, partner, below, spared)
+            and is_minor(supplied, other, below, spared) {
           arc.partners.has(other)
         }
       }
@@ -275,7 +281,7 @@ pub fn fold(supplied: Ledger, below: Percent) -> Wheel {
     }
   }
 
-  (arcs, arc_of) = assign_arcs(supplied.partners, find_minor(supplied, below))
+  (arcs, arc_of) = assign_arcs(supplied.partners, find_minor(supplied, below, spared))
   periods = supplied.periods.map(flows => ribbons_of(flows, arc_of))
   Wheel { arcs, arc_of, periods }
 }

@@ -1,4 +1,4 @@
-import ./samples { Comparison, Sample }
+import ./samples { Comparison, PartnerIndex, Sample }
 
 // Out of a wheel of 2,000, Spa has 4, Hut 6, Cub 20 and Pen 10.
 fn example() -> Ledger {
@@ -59,6 +59,27 @@ test "a ribbon has all the points from one arc's partners to another's" (
         .sum(flow => flow.points)
       ribbons = wheel.periods[0].filter(ribbon => ribbon.from == from and ribbon.to == to)
       expect ribbons.size == min(total, 1) and ribbons.sum(ribbon => ribbon.points) == total
+    }
+  }
+}
+
+test "a spared partner leaves its category's folded arc, and may leave another alone there" {
+  expect fold(example(), 1.01, spared: 1).arcs.map(arc => arc.partners)
+    == [[0], [1], [2], [3, 4], [5]]
+  expect fold(example(), 1, spared: 3).arcs.size == 6
+}
+
+test "a spared partner has its own arc, and the others fold as usual" (
+  sample: Comparison,
+  below: Percent,
+  spared: PartnerIndex,
+) {
+  supplied = each(sample.later.ledger(), sample.ledger())
+  usual = fold(supplied, below).arc_of
+  arc_of = fold(supplied, below, spared).arc_of
+  for a in 0..arc_of.size {
+    for b in 0..a {
+      expect (arc_of[a] == arc_of[b]) == (usual[a] == usual[b] and a != spared and b != spared)
     }
   }
 }
