@@ -1,6 +1,7 @@
 // Turns points into angles, which are in radians, clockwise from the top of the wheel.
 import math { tau }
 import ./folding { Wheel }
+import ./ordering
 import ./slices { End, total_points }
 
 const arc_gap = 0.012
@@ -22,10 +23,11 @@ pub data Layout { rooms: List<Span>, periods: List<Angles> }
 // arcs.
 fn gaps(wheel: Wheel, order: [Size]) -> List<F64> {
   categories = order.map(arc => wheel.arcs[arc].category)
-  wanted = List.filled_by(order.size, place => {
+  var wanted = List.filled_by(order.size, place => {
     if place > 0 and categories[place - 1] == categories[place] { arc_gap } else { category_gap }
   })
 
+  if ordering.arcs_before_top(wheel, order) > 0 { wanted[0] = arc_gap }
   scale = min(1.0, max_all_gaps / wanted.sum())
   wanted.map(gap => gap * scale)
 }

@@ -1,6 +1,5 @@
 import ./folding { Arc, Percent }
 import ./ledger { Flow }
-import ./ordering
 import ./samples { Comparison }
 
 fn layout_of(wheel: Wheel, order: [Size]) -> Layout {
@@ -74,4 +73,16 @@ test "a thousand categories still leave most of the wheel to the points" {
   order = ordering.supplied_order(wheel)
   angles = layout_of(wheel, order).periods[0]
   expect (angles.arcs.sum(span => span.end - span.start) - 0.8 * tau).abs() < 1e-9
+}
+
+test "a category that stretches across the top has no wider gap there" {
+  categories: List<Size> = [0, 0, 1]
+  wheel = Wheel {
+    arcs: categories.map(category => Arc { category, partners: [] }),
+    arc_of: [],
+    periods: [],
+  }
+
+  expect gaps(wheel, [0, 1, 2]) == [category_gap, arc_gap, category_gap]
+  expect gaps(wheel, [1, 2, 0]) == [arc_gap, category_gap, category_gap]
 }

@@ -211,3 +211,17 @@ pub fn choose(wheel: Wheel, proposal: [Size]) -> List<Size> {
     supplied
   }
 }
+
+// Turns the wheel until the partner's arc is first. That changes no score, whereas moving the arc
+// to the front of its category could. So the category may then stretch across the top.
+pub fn start_with(wheel: Wheel, order: [Size], partner: Size) -> List<Size> {
+  start = order.find(wheel.arc_of[partner]) else panic("an order has every arc")
+  order[start..] + order[..start]
+}
+
+// If the first category stretches across the top, counts its arcs at the end of the order.
+pub fn arcs_before_top(wheel: Wheel, order: [Size]) -> Size {
+  category = wheel.arcs[order[0]].category
+  last_other = order.find_last_where(arc => wheel.arcs[arc].category != category) else return 0
+  order.size - 1 - last_other
+}

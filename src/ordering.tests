@@ -1,4 +1,6 @@
+import ./folding { Percent }
 import ./ledger { Flow }
+import ./samples { Comparison, PartnerIndex }
 
 fn wheel_of(categories: [Size], ribbons: [Flow]) -> Wheel {
   Wheel {
@@ -42,4 +44,26 @@ test "a proposal that's worse in either period is refused, however much the othe
   wheel = Wheel { ..wheel_of([0, 0, 0, 0], []), periods: each([heavy, light], [light, heavy]) }
   expect choose(wheel, [0, 2, 1, 3]) == [0, 1, 2, 3]
   expect choose(wheel, [0, 1, 3, 2]) == [0, 1, 3, 2]  // Better in one, and a tie in the other.
+}
+
+test "an order is turned to start with a partner's arc, and keeps its scores" (
+  sample: Comparison,
+  below: Percent,
+  partner: PartnerIndex,
+) {
+  wheel = folding.fold(sample.ledger(), below, partner)
+  order = supplied_order(wheel)
+  turned = start_with(wheel, order, partner)
+  expect wheel.arcs[turned[0]].partners == [partner]
+  expect List.filled_by(order.size, start => order[start..] + order[..start]).has(turned)
+  for ribbons in wheel.periods {
+    expect crossings.score(ribbons, turned) == crossings.score(ribbons, order)
+  }
+}
+
+test "a category stretches across the top only if others come between its arcs" {
+  wheel = wheel_of([0, 0, 0, 1], [])
+  expect arcs_before_top(wheel, [0, 1, 2, 3]) == 0
+  expect arcs_before_top(wheel, [2, 3, 0, 1]) == 2
+  expect arcs_before_top(wheel_of([0, 0], []), [1, 0]) == 0
 }

@@ -1,6 +1,7 @@
 // Draws the wheel as an SVG file. With two periods, it's drawn for each, side by side.
 import colors { Color }
 import markup
+import math { tau }
 import ./angles { Layout, Span }
 import ./change
 import ./crossings
@@ -8,6 +9,7 @@ import ./folding { Arc, Wheel }
 import ./labels { Label }
 import ./ledger { Ledger }
 import ./lettering { isolated }
+import ./ordering
 import ./shapes { number }
 import ./slices { End, points_going, total_points }
 
@@ -32,6 +34,7 @@ type Drawing {
   supplied: read Ledger,
   wheel: read Wheel,
   order: [Size],
+  grouped: List<Size>,             // the order, from where its first category begins
   divided: List<List<List<End>>>,  // by period, and then by arc
   layout: Layout,
   rim: F64,
@@ -77,13 +80,16 @@ expect tip_length([Span { start: 0.0, end: 0.1 }, Span { start: 1.0, end: 2.0 }]
 fn Drawing.new(supplied: Ledger, wheel: Wheel, order: [Size]) -> Drawing {
   divided = wheel.periods.map(ribbons => slices.divide(ribbons, order))
   layout = angles.measure(wheel, order, divided)
-  place_of = crossings.places(order)
+  var grouped = copy order
+  grouped.rotate_right(ordering.arcs_before_top(wheel, order))
+  place_of = crossings.places(grouped)
   rim = max(290.0, 3.5 * F64(order.size))  // A wheel with many names grows to keep up with them.
   shoulder = rim - tip_length(layout.periods.flat_map(period => period.heads), rim)
   Drawing {
     supplied,
     wheel,
     order,
+    grouped,
     layout,
     divided,
     rim,
@@ -134,9 +140,10 @@ fn Drawing.arc(self, period: Size, arc: Size) -> Html {
 fn Drawing.category_rings(self, period: Size) -> List<Html> {
   spans = @layout.periods[period].arcs
   var rings = List<Html>()
-  for arcs in @order.chunks_by(arc => @wheel.arcs[arc].category) {
+  for arcs in @grouped.chunks_by(arc => @wheel.arcs[arc].category) {
     category = @wheel.arcs[arcs[0]].category
-    span = Span { start: spans[arcs[0]].start, end: spans[arcs[arcs.size - 1]].end }
+    var span = Span { start: spans[arcs[0]].start, end: spans[arcs[arcs.size - 1]].end }
+    if span.start > span.end { span.start -= tau }  // It stretches across the top.
     path = shapes.band(span, @rim + category_inner, @rim + category_outer)
     name = isolated(@supplied.categories[category])
     rings.push(
