@@ -145,6 +145,11 @@ fn read_flows(text: Str, partners: [Partner]) -> List<Flow> {
   flows
 }
 
+pub fn Ledger.partner_named(self, name: Str) -> Size? {
+  key = matching_key(name)
+  @partners.find_where(partner => matching_key(partner.name) == key)
+}
+
 // Adds a period before the others. It has a limit of its own on its points.
 pub fn Ledger.add_earlier(edit self, flows_csv: Str) {
   @periods.insert(0, read_flows(flows_csv, @partners))

@@ -35,6 +35,7 @@ data Options {
   out: cli.File?,  // save the SVG here, and don't print it
   title: Text = "Points moved between partners",  // the heading of the picture
   fold_below: Percent = 1,  // fold partners that have less than this share of the wheel
+  first: Text?,  // start the wheel with this partner, and never fold it
   keep_order: Bool,  // leave the partners in the supplied order
   table: Bool,  // print each partner's figures as CSV, in place of the picture
 }
@@ -44,7 +45,8 @@ Options is cli.Cli {
   flows as "FLOWS",
   compare as "--compare EARLIER",
   out as "-o --out FILE",
-  fold_below as "--fold-below PERCENT"
+  fold_below as "--fold-below PERCENT",
+  first as "--first PARTNER"
 }
 
 // Periods are only named if there are two.
@@ -80,6 +82,14 @@ fn read_ledger(options: Options) -> Ledger {
   }
 
   supplied
+}
+
+fn find_first(options: Options, supplied: Ledger) -> Size? {
+  name = try options.first
+  partner = supplied.partner_named(name)
+    else fail Failure { exit_code: 2, message: "--first: \"{name}\" isn't in the list of partners" }
+
+  partner
 }
 
 fn summary(supplied: Ledger, wheel: Wheel, period: Size, order: [Size]) -> Text {
@@ -168,12 +178,15 @@ fn run(options: Options) {
   }
 
   supplied = read_ledger(options)
-  wheel = folding.fold(supplied, options.fold_below)
-  order = if options.keep_order {
+  first = find_first(options, supplied)
+  wheel = folding.fold(supplied, options.fold_below, first)
+  var order = if options.keep_order {
     ordering.supplied_order(wheel)
   } else {
     ordering.choose(wheel, search.propose(wheel))
   }
+
+  if first is some(partner) { order = ordering.start_with(wheel, order, partner) }
 
   names = options.period_names()
   if options.out is not none or not options.table {

@@ -622,3 +622,162 @@ test "untangles nearly all of 20 shuffled comparisons that needn't have a crossi
     expect missed <= 2
   })
 }
+
+fn write_review() {
+  write_periods(
+    "Sky Air,Airlines; Jet Two,Airlines; Little Inn,Hotels; Grand Hotel,Hotels; Dune Lodge,Hotels; "
+      + "Pine Motel,Hotels; Corner Shop,Shops; Book Nook,Shops; Mega Mart,Shops",
+    "Sky Air,Grand Hotel,500; Jet Two,Mega Mart,200; Dune Lodge,Jet Two,90; Little Inn,Sky Air,5; "
+      + "Book Nook,Mega Mart,5",
+    "Sky Air,Grand Hotel,400; Jet Two,Mega Mart,300; Mega Mart,Sky Air,260; Little Inn,Sky Air,10; "
+      + "Dune Lodge,Grand Hotel,8; Grand Hotel,Pine Motel,6; Pine Motel,Dune Lodge,4; "
+      + "Book Nook,Mega Mart,12",
+  )
+}
+
+// The names in one group of the saved picture's arcs, clockwise from the top.
+fn saved_arcs(group: Str = "arcs") -> List<Text> {
+  svg = read_file("wheel.svg") else panic("the picture was saved")
+  rest = svg.cut_text("<g id=\"{group}\"").1 else panic("the picture has the group")
+  var names = List<Text>()
+  for tip in rest.cut_text("</g>").0.split_text("<title>").list()[1..] {
+    names.push(tip.cut(':').0)
+  }
+
+  names
+}
+
+test "--first takes a partner out of its folded arc, and starts the wheel with it" with scenarios {
+  with_tool(() => {
+    write_review()
+    drawn = run_command("p q2 --first 'Little Inn' --table -o wheel.svg")
+    expect drawn.exit_code == 0 and drawn.stderr.contains("9 on 7 arcs")
+    expect drawn.stdout == """
+      partner,category,arc,out,in
+      Sky Air,Airlines,Sky Air,400,270
+      Jet Two,Airlines,Jet Two,300,0
+      Little Inn,Hotels,Little Inn,10,0
+      Grand Hotel,Hotels,Grand Hotel,6,408
+      Dune Lodge,Hotels,Other Hotels (2),8,4
+      Pine Motel,Hotels,Other Hotels (2),4,6
+      Corner Shop,Shops,Other Shops (2),0,0
+      Book Nook,Shops,Other Shops (2),12,0
+      Mega Mart,Shops,Mega Mart,260,312
+
+      """
+    expect saved_arcs()[0] == "Little Inn"
+    expect run_command("p q2 --first 'Little Inn' --table") == drawn
+  })
+}
+
+test "--first finds a partner with no points, whatever its case and spacing" with scenarios {
+  with_tool(() => {
+    write_review()
+    name = each(" corner   SHOP ", "\u{a0}Corner\t\nShop")
+    drawn = run_command("p q2 --first '{name}' --table -o wheel.svg")
+    expect drawn.exit_code == 0 and drawn.stderr.contains("9 on 7 arcs")
+    expect drawn.stdout == """
+      partner,category,arc,out,in
+      Sky Air,Airlines,Sky Air,400,270
+      Jet Two,Airlines,Jet Two,300,0
+      Little Inn,Hotels,Other Hotels (3),10,0
+      Grand Hotel,Hotels,Grand Hotel,6,408
+      Dune Lodge,Hotels,Other Hotels (3),8,4
+      Pine Motel,Hotels,Other Hotels (3),4,6
+      Corner Shop,Shops,Corner Shop,0,0
+      Book Nook,Shops,Book Nook,12,0
+      Mega Mart,Shops,Mega Mart,260,312
+
+      """
+    expect saved_arcs()[0] == "Corner Shop"
+  })
+}
+
+test "the arcs after the first are still untangled, unless the order is kept" with scenarios {
+  with_tool(() => {
+    write_review()
+    (option, score) = each(("", 0), ("--keep-order", 123000))
+    drawn = run_command("p q2 --first 'Little Inn' {option} -o wheel.svg")
+    expect drawn.exit_code == 0 and drawn.stdout == ""
+    expect drawn.stderr.contains("123000 as supplied, {score} as drawn")
+    expect saved_arcs()[0] == "Little Inn"
+  })
+}
+
+test "a kept order is only turned, even to the middle of a category" with scenarios {
+  with_tool(() => {
+    write_review()
+    drawn = run_command("p q2 --first 'Grand Hotel' --keep-order -o wheel.svg")
+    expect saved_arcs().join(", ")
+      == "Grand Hotel, Other Shops (2), Mega Mart, Sky Air, Jet Two, Other Hotels (3)"
+    expect drawn == run_command("p q2 --keep-order -o wheel.svg")
+  })
+}
+
+test "a partner whose best place is inside its category is first at no cost" with scenarios {
+  with_tool(() => {
+    write_file("p", "partner,category\nB,X\nA,X\nC,X\nD,Y\n")
+    write_file("f", "from,to,points\nA,B,1\nB,C,1\nC,D,1\nD,A,1\n")
+    expect run_command("p f --first B -o wheel.svg").stderr.contains(" 1 as supplied, 0 as drawn")
+    expect saved_arcs()[0] == "B"
+  })
+}
+
+test "the partner is first on both wheels, even if all the rest are folded" with scenarios {
+  with_tool(() => {
+    write_review()
+    drawn =
+      run_command("p q2 --compare q1 --fold-below 100 --first 'Little Inn' --table -o wheel.svg")
+    expect drawn.exit_code == 0 and drawn.stderr.count("9 on 4 arcs") == 2
+    expect drawn.stdout == """
+      partner,category,arc,out_before,in_before,out,in,change
+      Sky Air,Airlines,Other Airlines (2),500,5,400,270,+33%
+      Jet Two,Airlines,Other Airlines (2),200,90,300,0,+3%
+      Little Inn,Hotels,Little Inn,5,0,10,0,+100%
+      Grand Hotel,Hotels,Other Hotels (3),0,500,6,408,-17%
+      Dune Lodge,Hotels,Other Hotels (3),90,0,8,4,-87%
+      Pine Motel,Hotels,Other Hotels (3),0,0,4,6,new
+      Corner Shop,Shops,Other Shops (3),0,0,0,0,0%
+      Book Nook,Shops,Other Shops (3),5,0,12,0,+140%
+      Mega Mart,Shops,Other Shops (3),0,205,260,312,+179%
+
+      """
+    expect saved_arcs(each("earlier-arcs", "later-arcs"))[0] == "Little Inn"
+  })
+}
+
+test "a --first that's no listed partner is refused, with nothing printed or saved" with scenarios {
+  with_tool(() => {
+    write_review()
+    name = each("Other Hotels (3)", "Hotels", "LittleInn", " no  BODY", "")
+    options = each("", "--table", "--compare q1 --table -o wheel.svg", "-o q2")
+    expect run_command("p q2 --first '{name}' {options}") == CommandResult {
+      exit_code: 2,
+      stderr: "chordwheel: --first: \"{name}\" isn't in the list of partners\n",
+    }
+
+    expect read_file("wheel.svg") is none
+  })
+}
+
+test "--first finds a partner that's named like a category or a folded arc" with scenarios {
+  with_tool(() => {
+    name = each("Hotels", "Other Hotels (2)")
+    write_file("p", partners_csv.replace("Inn", name))
+    write_file("f", flows_csv.replace("Inn", name))
+    arcs = run_command("p f --first '{name}'").stdout.cut_text("<g id=\"arcs\"").1
+      else panic("the picture has arcs")
+    expect arcs.lines()[1].contains("<title>{name}: 0 out, 600 in</title>")
+  })
+}
+
+test "a mistake in any input file is reported ahead of an unlisted --first" with scenarios {
+  with_tool(() => {
+    write_review()
+    input = each("p", "q1", "q2")
+    write_file(input, "from,to,points\nSky Air,Grand Hotel,lots\n")
+    refused = run_command("p q2 --compare q1 --first Nobody")
+    expect refused.exit_code == 1 and refused.stdout == ""
+    expect refused.stderr.starts_with("chordwheel: {input}: ")
+  })
+}
