@@ -3,7 +3,7 @@
 import colorsys
 import itertools
 
-from wheels import SLACK, bands, draw, group, hard_wheels, read, ribbon_of
+from wheels import SLACK, bands, draw, group, hard_wheels, read, ribbon_of, unturned
 
 
 def hue_distance(a, b):
@@ -12,8 +12,8 @@ def hue_distance(a, b):
     return min((first - second) % 1, (second - first) % 1)
 
 
-def check(partners, svg):
-    category_of = {row["partner"]: row["category"] for row in read(partners)}
+def check(arguments, svg):
+    category_of = {row["partner"]: row["category"] for row in read(arguments[0])}
     arcs, rings = bands(svg, "arcs"), bands(svg, "categories")
 
     # A ribbon has the color of the arc that it leaves, and a leader that of its own.
@@ -25,8 +25,10 @@ def check(partners, svg):
     assert all(a.color != b.color for a, b in zip(arcs, arcs[1:]))
 
     # A category's ring runs outside all of its arcs and no others, and they're shades of its hue.
+    grouped = unturned(arcs, category_of, arguments)
+    assert all(a.color != b.color for a, b in zip(grouped, grouped[1:]))
     stretches = [(category, list(members)) for category, members
-                 in itertools.groupby(arcs, lambda arc: category_of[arc.members[0]])]
+                 in itertools.groupby(grouped, lambda arc: category_of[arc.members[0]])]
     for ring, (category, members) in zip(rings, stretches, strict=True):
         assert ring.name == category
         assert abs(ring.start - members[0].start) < SLACK, category
@@ -44,4 +46,4 @@ def check(partners, svg):
 
 for arguments in hard_wheels():
     for wheel in draw(*arguments):
-        check(arguments[0], wheel.svg)
+        check(arguments, wheel.svg)

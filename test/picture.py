@@ -5,7 +5,7 @@ import random
 from collections import Counter
 
 from wheels import (EXAMPLE, SLACK, angle, bands, bezier, draw, edges, hard_wheels, lines_cross,
-                    read, ribbon_of, shapes, write)
+                    named_first, read, ribbon_of, shapes, unturned, write)
 
 
 def supplied_order(category_of):
@@ -23,8 +23,8 @@ def check_wheel(wheel, partners, options, count_crossings):
     assert drawn_score <= supplied_score
     category_of = {row["partner"]: row["category"] for row in read(partners)}
 
-    arc_of, spans, categories = {}, {}, []
-    for arc in bands(svg, "arcs"):
+    arcs, arc_of, spans, categories = bands(svg, "arcs"), {}, {}, []
+    for arc in unturned(arcs, category_of, options):
         assert not arc_of.keys() & arc.members
         arc_of.update(dict.fromkeys(arc.members, arc.name))
         [category] = {category_of[member] for member in arc.members}
@@ -32,14 +32,20 @@ def check_wheel(wheel, partners, options, count_crossings):
         spans[arc.name] = (arc.start, arc.end)
 
     assert arc_of.keys() == category_of.keys()
-    assert list(spans.values()) == sorted(spans.values())
+    assert [spans[arc.name] for arc in arcs] == sorted(spans.values())
     assert len(list(itertools.groupby(categories))) == len(set(categories))
 
     listed = list(dict.fromkeys(category_of.values()))
-    assert categories[0] == listed[0]
+    first = named_first(options)
+    if first:
+        assert arcs[0].name == first and arcs[0].members == [first]
+    else:
+        assert categories[0] == listed[0]
     if "--keep-order" in options:
-        assert list(spans) == supplied_order({arc_of[partner]: listed.index(category)
-                                              for partner, category in category_of.items()})
+        order = supplied_order({arc_of[partner]: listed.index(category)
+                                for partner, category in category_of.items()})
+        start = order.index(first) if first else 0
+        assert [arc.name for arc in arcs] == order[start:] + order[:start]
 
     expected = Counter()
     for row in read(flows):
@@ -97,6 +103,7 @@ rows = [(f"P{rng.randrange(2000)}", f"P{rng.randrange(2000)}", rng.randrange(1, 
         for _ in range(50_000)]
 flows = write("flows.csv", "from to points", rows)
 check(many, flows)
+check(many, flows, "--first", "P1999")
 supplied, drawn = check(many, flows, "--fold-below", "0")
 assert drawn < supplied
 earlier = write("earlier.csv", "from to points",

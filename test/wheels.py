@@ -104,12 +104,29 @@ class Band:
         corner = next(points[0] for letter, points in commands if letter == "L")
         self.start, self.end = angle(first), angle(corner)
         self.inner, self.outer = abs(corner), abs(first)
-        assert all(self.start - SLACK < angle(point) < self.end + SLACK for point in outline(path))
+        self.crosses_top = self.start > self.end + SLACK
+        for point in outline(path):
+            bounds = [self.start - SLACK < angle(point), angle(point) < self.end + SLACK]
+            assert any(bounds) if self.crosses_top else all(bounds)
         assert abs(outline(path)[-1] - polar(self.inner, self.start)) < HAIR
 
 
 def bands(svg, name):
-    return [Band(path, *shape) for path, shape in zip(group(svg, name), shapes(svg, name))]
+    found = [Band(path, *shape) for path, shape in zip(group(svg, name), shapes(svg, name))]
+    assert name == "categories" or not any(band.crosses_top for band in found)
+    return found
+
+
+def named_first(arguments):
+    return arguments[arguments.index("--first") + 1] if "--first" in arguments else None
+
+
+def unturned(arcs, category_of, arguments):
+    """With --first, starts where the first category does, which may be before the top."""
+    categories = [category_of[arc.members[0]] for arc in arcs]
+    others = [at for at, category in enumerate(categories) if category != categories[0]]
+    start = others[-1] + 1 if others and named_first(arguments) else 0
+    return arcs[start:] + arcs[:start]
 
 
 def ribbon_of(tip):
@@ -161,7 +178,7 @@ def hard_wheels():
                 write("flows.csv", "from to points", flows), *options)
 
     as_listed = ["--keep-order", "--fold-below", "0"]
-    for options in [[], as_listed]:
+    for options in [[], as_listed, ["--first", "Tiny Pod"], ["--first", "Voltique", *as_listed]]:
         print("the example", *options, flush=True)
         yield *EXAMPLE, *options
 
@@ -186,10 +203,21 @@ def hard_wheels():
         partners = [("Before", "First"), *crowd, ("After", "Last")]
         yield wheel(f"a crowd at {share}%", partners, flows, *as_listed)
 
+    # The named partner's category stretches across the top, by a hair or nearly all the way round.
+    yield wheel("one partner", [("A", "X")], [("A", "A", 5)], "--first", "A")
+    yield wheel("one category", zip("ABCDEF", "XXXXXX"), thin, "--first", "D")
+    for ends in ["AA", "BB", "AB", "CE"]:
+        yield wheel(f"most points on {ends}", six, [(*ends, 10**17), *thin],
+                    "--first", "B", *as_listed)
+    for first in ["Tiny 1", "Tiny 35", "Tiny 69"]:
+        yield wheel("a crowd across the top", [*crowd, ("Big", "Last")], [("Big", "Big", 1000)],
+                    "--first", first, *as_listed)
+
     # There are enough names for the wheel to grow.
     partners = [(f"P{i}", f"C{i % 7}") for i in range(300)]
     flows = [(f"P{i}", f"P{i * 11 % 300}", 1 + i) for i in range(0, 300, 9)]
     yield wheel("300 partners", partners, flows, "--fold-below", "0")
+    yield wheel("300 partners", partners, flows, "--first", "P151", *as_listed)
 
     # The key takes several rows, and the page has to grow.
     names = ["W" * 40, "Mmm & Www <Worldwide>", "ÅNGSTRÖM ÉCLAIR", "全日本空輸マイレージクラブ"]
@@ -206,6 +234,9 @@ def hard_wheels():
         flows = [(rng.choice(names), rng.choice(names), int(10 ** rng.uniform(0, 1 + seed % 6)))
                  for _ in range(rng.randrange(1, 25))]
         yield wheel(f"seed {seed}", partners, flows, *(as_listed if seed % 2 else []))
+        if seed < 10:
+            yield wheel(f"seed {seed}", partners, flows, "--first", rng.choice(names),
+                        *(["--keep-order"] if seed % 2 else []))
 
     yield from hard_comparisons()
 
@@ -218,7 +249,7 @@ def hard_comparisons():
                 "--compare", write(file, "from to points", earlier), *options)
 
     as_listed = ["--keep-order", "--fold-below", "0"]
-    for options in [[], as_listed]:
+    for options in [[], as_listed, ["--first", "Tiny Pod"], ["--first", "Zipline Rentals"]]:
         print("a comparison: the example", *options, flush=True)
         yield *EXAMPLE, "--compare", EXAMPLE_EARLIER, *options
 
@@ -253,3 +284,6 @@ def hard_comparisons():
         periods = [[(rng.choice(names), rng.choice(names), int(10 ** rng.uniform(0, 1 + seed % 6)))
                     for _ in range(rng.randrange(1, 25))] for _ in range(2)]
         yield comparison(f"seed {seed}", partners, *periods, *(as_listed if seed % 2 else []))
+        if seed < 10:
+            yield comparison(f"seed {seed}", partners, *periods, "--first", rng.choice(names),
+                             *(["--keep-order"] if seed % 2 else []))
