@@ -273,6 +273,10 @@ pub fn fold(supplied: Ledger, below: Percent, spared: Size? = none) -> Wheel {
     }
   }
 
+  claim if spared is some(partner) and partner < supplied.partners.size {
+    result.arcs[result.arc_of[partner]].partners == [partner]
+  }
+
   claim follows_partners(result.arcs)
   claim result.arc_of.size == supplied.partners.size and lists_match(result.arcs, result.arc_of)
   claim every period, ribbons in result.periods {

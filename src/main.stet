@@ -85,6 +85,11 @@ fn read_ledger(options: Options) -> Ledger {
 }
 
 fn find_first(options: Options, supplied: Ledger) -> Size? {
+  claim fails == (options.first is some(typed) and supplied.partner_named(typed) is none)
+  claim if succeeds {
+    result == if options.first is some(typed) { supplied.partner_named(typed) } else { none }
+  }
+
   name = try options.first
   partner = supplied.partner_named(name)
     else fail Failure { exit_code: 2, message: "--first: \"{name}\" isn't in the list of partners" }
@@ -136,20 +141,41 @@ fn print_table(csv: Str) {
   }
 }
 
+// No wheel is as asked if --first names no listed partner.
+spec fn is_folded_as_asked(folded: Wheel, supplied: Ledger, options: Options) -> Bool {
+  if options.first is some(name) {
+    supplied.partner_named(name) is some(partner)
+      and folded == folding.fold(supplied, options.fold_below, partner)
+  } else {
+    folded == folding.fold(supplied, options.fold_below)
+  }
+}
+
 fn run(options: Options) {
-  // What's drawn is the ledger that was read, folded at the limit that was asked for.
+  // What's drawn is the ledger that was read, folded as the options ask.
   claim before picture.draw(shown, folded, _, _, _) {
     any read_ledger(_) returned loaded {
-      shown == loaded and folded == folding.fold(loaded, options.fold_below)
+      shown == loaded and is_folded_as_asked(folded, loaded, options)
     }
   }
 
   // The order that's drawn is whole, unbroken, and no more tangled than the supplied one.
   claim before picture.draw(_, folded, drawn, _, _) {
     ordering.has_each_arc_once(drawn, folded.arcs)
-      and ordering.is_unbroken(drawn, folded.arcs)
+      and ordering.is_unbroken_around(drawn, folded.arcs)
       and ordering.is_no_worse(drawn, ordering.supplied_order(folded), folded)
-      and (not options.keep_order or drawn == ordering.supplied_order(folded))
+  }
+
+  // The named partner is alone on the first arc. The wheel is only turned for that.
+  claim before picture.draw(shown, folded, drawn, _, _) {
+    if options.first is some(name) {
+      shown.partner_named(name) is some(named)
+        and folded.arcs[drawn[0]].partners == [named]
+        and (not options.keep_order or ordering.is_turn_of(drawn, ordering.supplied_order(folded)))
+    } else {
+      ordering.is_unbroken(drawn, folded.arcs)
+        and (not options.keep_order or drawn == ordering.supplied_order(folded))
+    }
   }
 
   // Nor is it more tangled than the list as it's written, if that keeps its categories unbroken.
@@ -169,7 +195,7 @@ fn run(options: Options) {
   // The table is of the same ledger and arcs, and has to wait until any picture is saved.
   claim before figures.to_csv(listed, folded) {
     any read_ledger(_) returned loaded {
-      listed == loaded and folded == folding.fold(loaded, options.fold_below)
+      listed == loaded and is_folded_as_asked(folded, loaded, options)
     }
   }
 

@@ -39,6 +39,15 @@ pub spec fn is_unbroken_as_listed(arcs: [Arc]) -> Bool {
   }
 }
 
+// Each category is in one piece, though that may stretch across the top.
+pub spec fn is_unbroken_around(order: [Size], arcs: [Arc]) -> Bool {
+  is_unbroken_as_listed(order.map(arc => arcs[arc]))
+}
+
+pub spec fn is_turn_of(turned: [Size], order: [Size]) -> Bool {
+  any start in 0..order.size { turned == order[start..] + order[..start] }
+}
+
 // The score of the list just as it's written.
 pub spec fn listed_tangle(ribbons: [Flow], arcs: [Arc]) -> Int {
   tangle(ribbons, List<Size>.filled_by(arcs.size, arc => arc))
@@ -215,6 +224,19 @@ pub fn choose(wheel: Wheel, proposal: [Size]) -> List<Size> {
 // Turns the wheel until the partner's arc is first. That changes no score, whereas moving the arc
 // to the front of its category could. So the category may then stretch across the top.
 pub fn start_with(wheel: Wheel, order: [Size], partner: Size) -> List<Size> {
+  claim is_turn_of(result, order) and result[0] == wheel.arc_of[partner]
+  claim if has_each_arc_once(order, wheel.arcs) and is_unbroken(order, wheel.arcs) {
+    has_each_arc_once(result, wheel.arcs) and is_unbroken_around(result, wheel.arcs)
+  }
+
+  claim every ribbons in wheel.periods {
+    if has_each_arc_once(order, wheel.arcs) and joins_its_arcs(ribbons, wheel.arcs) {
+      tangle(ribbons, result) == tangle(ribbons, order)
+    }
+  } by {
+    any_turn_keeps_tangle(ribbons, wheel.arcs, order, order.find(wheel.arc_of[partner]) else 0)
+  }
+
   start = order.find(wheel.arc_of[partner]) else panic("an order has every arc")
   order[start..] + order[..start]
 }

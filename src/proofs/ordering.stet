@@ -1,4 +1,4 @@
-// Why a list whose categories are unbroken is at most turned, and keeps its score.
+// Why a list whose categories are unbroken is at most turned, and why turning keeps a score.
 part of ordering
 
 proof fn grouped_list_is_kept(order: [Size], arcs: [Arc]) {
@@ -49,4 +49,33 @@ proof fn turned_list_has_each_arc(order: [Size], arcs: [Arc]) {
   require order.size == arcs.size, is_turned_list(order), every arc in order { arc < arcs.size }
   claim every arc in 0..arcs.size { order[turned_place(order, arc)] == arc }
   claim has_each_arc_once(order, arcs)
+}
+
+proof fn any_turn_keeps_tangle(ribbons: [Flow], arcs: [Arc], order: [Size], start: Int) {
+  require joins_its_arcs(ribbons, arcs), has_each_arc_once(order, arcs), 0 <= start < order.size
+  claim tangle(ribbons, order[start..] + order[..start]) == tangle(ribbons, order)
+  decreases ribbons.size
+
+  if ribbons.last() is some(last) {
+    turned = order[start..] + order[..start]
+    earlier = ribbons[..ribbons.size - 1]
+    any_turn_keeps_tangle(earlier, arcs, order, start)
+    prove every arc in 0..arcs.size {
+      place = place_in(order, arc)
+      place_in(turned, arc) == place - start + if place < start { order.size } else { 0 }
+    } by {
+      no_arc_is_repeated(order, arcs)
+    }
+
+    prove every other in earlier { cross(last, other, turned) == cross(last, other, order) }
+  }
+}
+
+proof fn no_arc_is_repeated(order: [Size], arcs: [Arc]) {
+  require has_each_arc_once(order, arcs)
+  claim every later in 0..order.size {
+    every earlier in 0..later { order[earlier] != order[later] }
+  }
+
+  pigeonhole(List<Size>.filled_by(arcs.size, arc => arc), arc => arc, order)
 }
