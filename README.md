@@ -21,11 +21,25 @@ In a browser, hover over a ribbon or an arc for its exact points, and for who wa
 | `-o FILE`, `--out FILE` | Save the SVG there. Without this or `--table`, it's printed. |
 | `--title TEXT` | The heading of the picture. |
 | `--fold-below PERCENT` | Fold partners whose points in and out are less than this share of the wheel. The default is 1, and 0 folds nobody. |
+| `--first PARTNER` | Give that partner an arc of its own, and make it the first clockwise from the top. |
 | `--keep-order` | Draw the supplied order, and don't search for a better one. |
 | `--table` | Print each partner's figures as CSV, in place of the picture. |
 
 It exits with 1 for a mistake in the data, 2 for a bad option or a file that can't be read, and 3 if
 the picture or the table can't be written. A closed pipe ends it quietly, with 141.
+
+## Starting with one partner
+
+    tmp/main example/partners.csv example/flows.csv --first "Casa Brisa" -o tmp/wheel.svg
+
+Casa Brisa would be in "Other Hotels (3)". Now it has the first arc, and that one is "Other Hotels (2)".
+Nothing else marks it out. A partner with no points gets a named hairline.
+
+- The arcs are arranged as usual, or kept by `--keep-order`, and then the whole wheel is turned. That
+  adds no tangle, and the partner's category may stretch across the top.
+- With `--compare`, the partner is first on both wheels. The table's rows stay in the list's order.
+- PARTNER is matched as names in the files are. One that's no listed partner's, such as a category's
+  or a folded arc's, is refused with exit 2. A mistake in a file is reported ahead of that.
 
 ## Comparing two periods
 
@@ -102,7 +116,8 @@ In a comparison, there's one list of arcs and one order, and each rule holds for
 
 Proved:
 - **Folding.** Every partner is in exactly one arc, of its own category. Only partners that are below
-  the limit in every period are folded, and all of a category's that are share one arc.
+  the limit in every period are folded, and all of a category's that are share one arc, apart from
+  the one that `--first` names.
 - **Ribbons.** No points are lost. The points from one arc to another are all that their partners sent
   that way, on at most one ribbon, and no ribbon is empty.
 - **Dividing an arc.** Each ribbon has exactly one tail, on the arc that it leaves, and one head, on
@@ -116,6 +131,10 @@ Proved:
   as they first appear, and each one's arcs as they're listed.
 - **The order** that's handed to the drawing code, with that folded wheel, has every arc once and
   every category unbroken, whatever the search proposes. With `--keep-order` it's the supplied one.
+  With `--first`, that may be turned, and a category may run on from the order's end to its start.
+- **The partner that `--first` finds** is alone on the first arc of that order, and turning the wheel
+  to it changes no score. If it finds nobody, no picture or table is made. Matching the name, and
+  drawing the first arc at the top, are only tested.
 - **The table** is made from the same flows and arcs as the picture. The points out and in that are
   counted for a partner are all of its own, and those of an arc's partners add up to the arc's. With
   `--out`, it isn't printed until the picture is saved. Putting the figures in their cells is only tested.
@@ -136,14 +155,14 @@ Only tested:
   shuffled wheels of 50 arcs that each have an order with no crossings, it may miss that on at most 5.
   Comparisons are tried in both ways too, and it may miss at most 2 of 20.
 - That the ends on one arc are in an order that adds no crossing.
-- The picture. The scripts in test/ measure the built program's SVG, on the example and on some 50
+- The picture. The scripts in test/ measure the built program's SVG, on the example and on some 70
   other wheels. Those have very wide ribbons, large loops, crowds of tiny arcs, long names or random
-  flows. They do the same for both wheels of some 40 comparisons.
+  flows, or a category across the top. They do the same for both wheels of some 50 comparisons.
 - That compared wheels are drawn at one scale, with their arcs in the same places.
 
 | Script | What it checks in the picture |
 |-|-|
-| picture.py | The arcs and the ribbons' ends match the input, at one scale. |
+| picture.py | The arcs and the ribbons' ends match the input, at one scale. The partner that `--first` names has the first arc from the top. |
 | crossings.py | Two ribbons' outlines overlap just where the score counts a crossing, to a tenth of a pixel. Heads are pointed. |
 | names.py | No text touches another, a leader, a wheel or the page's edge. Each leader runs from the middle of its arc to that arc's name and totals, and crosses no other. |
 | colors.py | A ribbon has the color of the arc that it leaves. A ring covers just its category's arcs, and the key shows the rings' colors. |
