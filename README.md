@@ -110,44 +110,45 @@ as a share of the supplied score. The search may miss the best order, and on a w
 arcs it stops after a few seconds' work. The same input always gives the same picture.
 
 ## What's proved, and what's tested
-The proofs about the wheel start from the partners and flows that were read, and stop at whole points,
-before anything becomes an angle or SVG. They cover every run that finishes, and don't rule out a crash.
-In a comparison, there's one list of arcs and one order, and each rule holds for each period.
+The proofs start from the partners and flows that were read, and stop before anything becomes an angle
+or SVG. So reading the files, drawing the picture and printing the figures are only tested. The proofs
+don't rule out a crash. In a comparison, both periods share the arcs and the order, and each rule holds
+for each period.
 
 Proved:
-- **Folding.** Every partner is in exactly one arc, of its own category. Only partners that are below
-  the limit in every period are folded, and all of a category's that are share one arc, apart from
-  the one that `--first` names.
+- **Folding.** Every partner is in exactly one arc, of its own category. A partner is minor if it's
+  below `--fold-below` in every period, and isn't named by `--first`. A category's minor partners share
+  one arc, and every other partner has its own.
 - **Ribbons.** No points are lost. The points from one arc to another are all that their partners sent
   that way, on at most one ribbon, and no ribbon is empty.
 - **Dividing an arc.** Each ribbon has exactly one tail, on the arc that it leaves, and one head, on
   the arc that it reaches. Both are as wide as the ribbon, and an arc's ends follow each other with no
-  gap or overlap, adding up to its outgoing and its incoming points. Those are the ends that the
-  drawing code turns into angles.
+  gap or overlap, adding up to its outgoing and its incoming points.
 - **The score** is the sum, over each pair of ribbons whose four arcs alternate around the wheel, of
   the product of their points.
-- **The supplied order** has each arc where its first partner is listed. If that keeps the categories
-  unbroken around the wheel, it's at most turned, and keeps its score. Otherwise it takes the categories
-  as they first appear, and each one's arcs as they're listed.
-- **The order** that's handed to the drawing code, with that folded wheel, has every arc once and
-  every category unbroken, whatever the search proposes. With `--keep-order` it's the supplied one.
-  With `--first`, that may be turned, and a category may run on from the order's end to its start.
-- **The partner that `--first` finds** is alone on the first arc of that order, and turning the wheel
-  to it changes no score. If it finds nobody, no picture or table is made. Matching the name, and
-  drawing the first arc at the top, are only tested.
-- **The table** is made from the same flows and arcs as the picture. The points out and in that are
-  counted for a partner are all of its own, and those of an arc's partners add up to the arc's. With
-  `--out`, it isn't printed until the picture is saved. Putting the figures in their cells is only tested.
-- **A change's** percentage is the nearest whole one, with halves away from zero. Only a rise gets a
-  plus, and only a fall a minus. Which figures it's given, and the rest of its wording, are only tested.
+- **The supplied order** is settled after folding, with each arc where its first partner is listed. If
+  every category is then in one piece around the wheel, that order is at most turned, and keeps its
+  score. Otherwise the categories come as they first appear, each with its arcs as they're listed.
+- **The final order** has every arc once, and every category in one piece. With `--keep-order` it's the
+  supplied one. With `--first` it may be turned, so that a category stretches across the top.
+- **`--first`.** The partner that the name matches is alone on the first arc of the final order, and
+  turning the wheel to it changes no score. If the name matches nobody, no picture or table is made.
+  Matching the name, and drawing the first arc at the top, are only tested.
+- **The table** is made from the same flows and arcs as the picture. A partner's figures are just the
+  points that it sent and received, and those of an arc's partners add up to the arc's. With `--out`,
+  the table isn't printed until the picture is saved. Putting the figures in their cells is only tested.
+- **A change** is rounded to the nearest whole percentage, with halves away from zero. Only a rise gets
+  a plus, and only a fall a minus. Picking the two figures to compare, and the rest of the wording, are
+  only tested.
 - **Saving.** The only file that the program saves is `--out`, and only after the system has said that
   it's none of the inputs. That a link to an input counts as that input is only tested. Where the
   shell sends what's printed, as with `>> partners.csv`, isn't checked.
 
-Checked on every run: the search's order is scored against the supplied one, and only used if it's
-better. It's proved that one that's worse in any period can't get past that check to the drawing code.
-Both are orders of the folded wheel with unbroken categories. The list itself may score better if it
-mixes its categories, or before it's folded.
+Checked on every run: **the final order never scores worse than the supplied one**, in any period. The
+program scores the order that the search finds, and keeps the supplied one unless the search's is
+better. It's proved that a worse order can't get past that check. Both orders are scored after partners
+are folded and categories are gathered. Either step can add crossings, so the list as you wrote it may
+score better than the wheel that's drawn.
 
 Only tested:
 - Reading the files and the options, matching names, printing the summary, and what's saved in `--out`.
