@@ -44,3 +44,59 @@ Neither page names these. The files in 8 to 10 are valid CSV, and are drawn with
     the category "category". Two flows files that are joined that way are refused.
 11. **One refusal isn't as before**, though the ticket for `--first` asks that all are. The mistyped
     option `--f` no longer adds "Did you mean --fold-below?".
+
+## 2027-01-07, at 7cea1e0
+A second review, of what the first didn't try. It found one bug, in how text is shown.
+
+### Bug: a line break in a right-to-left name jumbles the figures and the arrow beside it
+**Input.** The first partner is El Al in Hebrew, with a paragraph separator (U+2029) between its words.
+
+    el='אל'
+    al='על'
+    hotel='ישרוטל'
+    printf 'partner,category\n"%s\342\200\251%s",Airlines\n%s,Hotels\n' $el $al $hotel > tmp/p.csv
+    printf 'from,to,points\n%s %s,%s,1200\n' $el $al $hotel > tmp/f.csv
+    tmp/main tmp/p.csv tmp/f.csv -o tmp/wheel.svg
+
+Try it also with `\302\205` (U+0085) in place of `\342\200\251`, and with `\n`, which a spreadsheet
+writes for a cell of two lines.
+
+**The right answer** is as with a space there. The label is the whole name and then "1.20k out · 0 in",
+and the ribbon's tooltip has the airline, "→", the hotel and ": 1,200", from left to right. README.md
+allows line breaks in names, and NOTES.md says that a right-to-left name "reads that way, and the text
+around it from left to right".
+
+**What it did**, from left to right in Chromium, with EL, AL and HOTEL for the Hebrew words:
+- With U+2029 or U+0085, the label is `EL 1.20 ALk out · 0 in`. The figure is inside the name, and is
+  cut off from its "k". With `\n`, the label is right.
+- With any of the three, the tooltip's text is `EL` and then `1,200 :HOTEL → AL`, so the arrow runs from
+  the partner that received the points to the one that sent them. Headless Chromium shows no tooltips,
+  so this was seen by laying out that text on a page, with its line breaks kept.
+
+### Also tried, on the built program
+- 752 wheels with several crowds of hairlines, against names.py. 512 had over 150 arcs, up to 1,105.
+- 300 wheels, half of them full of ties, with their flows shuffled, reversed, given twice, multiplied
+  by 10^13, and compared with themselves. The order never changed.
+- 300 comparisons of seven partners, with one period 10^15 times the other, against every allowed
+  order. Each got the lowest sum.
+- 27 shuffled rings, trees and pairings of 30 to 5,000 arcs that can score 0. The search reached that
+  on 14, and cut the rest by at least 94%.
+- Every Unicode character in names: the SVG parses, and the table gives the names back exactly.
+- A CSV file inside a cell, one file as both inputs, the table as the list of partners, 200,000
+  columns, three million blank rows, and odd titles and file names.
+- A save that fails part way, thirty saves to one file at once, and closed or full output streams.
+- In Chromium, the pointer can reach every ribbon, arc and ring of the example, with `--keep-order`.
+
+### For the owner to decide
+Each was seen. The numbers go on from the first review's.
+
+12. **"down 100.0%" is printed though ribbons still cross.** With A to D in one category, 100 points on
+    A→C and B→D, and 1 on A→B, B→C, C→D and A→D, it's "10000 as supplied, 1 as drawn, down 100.0%".
+13. **An option that's given twice loses its first value**, with no warning. `--compare q1.csv --compare
+    q2.csv` never opens q1.csv, and `--first Nobody --first B` isn't refused.
+14. **Some white space in a name is drawn as a broken character.** A vertical tab or a form feed matches
+    a space, but is drawn as "�". Chromium draws U+0085 as a box.
+15. **"Groß" and "Gross" are one partner**, by the Unicode rules that README.md names. A flow from an
+    unlisted Gross is counted as Groß's, with no warning.
+16. **A file whose lines end in a carriage return alone is refused**, with "a CR isn't followed by an
+    LF". So is one with a space before an opening quote, as in `D, "Hotels"`. Neither page says so.
