@@ -781,3 +781,60 @@ test "a mistake in any input file is reported ahead of an unlisted --first" with
     expect refused.stderr.starts_with("chordwheel: {input}: ")
   })
 }
+
+const a_and_b = "partner,category\nA,Airlines\nB,Hotels\n"
+
+// The run prints just this message, and saves nothing.
+fn expect_refusal(arguments: Str, exit_code: u8, message: Str) {
+  expect run_command("{arguments} {each("", "--table", "--table -o wheel.svg")}")
+    == CommandResult { exit_code, stderr: "chordwheel: {message}\n" }
+  expect read_file("wheel.svg") is none
+}
+
+test "ditto marks that would swallow a flow are refused" with scenarios {
+  with_tool(() => {
+    write_file("p", a_and_b)
+    write_file("f", "from,to,points,note\nA,B,5,promo\nB,A,7,\"\nA,A,9,\"\n")
+    expect_refusal("p f", 1, "f: line 3: a lone quote mark looks like a ditto mark")
+  })
+}
+
+test "ditto marks in the earlier period's first column are refused" with scenarios {
+  with_tool(() => {
+    write_file("p", a_and_b)
+    write_file("f", "from,to,points\nA,B,5\n")
+    write_file(
+      "q1",
+      "month;from;to;points\r\n\"Jan\r\nFeb\";A;B;5\r\n\" ;B;A;7\r\nMar;B;B;1\r\n\";A;A;9\r\n",
+    )
+    expect_refusal("p f --compare q1", 1, "q1: line 4: a lone quote mark looks like a ditto mark")
+  })
+}
+
+test "ditto marks that would swallow a partner are refused" with scenarios {
+  with_tool(() => {
+    write_file("p", "partner,category\nA,Hotels\nB,\"\nC,\"\n")
+    write_file("f", "from,to,points\nA,B,5\n")
+    expect_refusal("p f", 1, "p: line 3: a lone quote mark looks like a ditto mark")
+  })
+}
+
+test "other quoted cells are read, including notes of several lines" with scenarios {
+  with_tool(() => {
+    write_file("p", "partner,category\nSky Air,Airlines\nPartner,Hotels\n")
+    write_file(
+      "f",
+      "from,to,points,note\nSky Air,Partner,1,\"spring promo,\nand May, too\"\n"
+        + "Partner,Sky Air,20,\"\"\"\"\n\"\nSky Air\n\",Partner,300,\"\"\"\"\n"
+        + "Sky Air,Partner,4000,\", and so on\"\nPartner,Partner,50000,\"\"\n",
+    )
+    printed = run_command("p f --table --table")
+    expect printed.exit_code == 0 and printed.stderr.starts_with("Points:   54,321 in 3 ribbons\n")
+    expect printed.stdout == """
+      partner,category,arc,out,in
+      Sky Air,Airlines,Sky Air,4301,20
+      Partner,Hotels,Partner,50020,54301
+
+      """
+  })
+}
