@@ -78,6 +78,70 @@ test "every partner and flow is read, whatever else is in the files" (sample: Sa
   expect ledger.periods[0] == written.periods[0]
 }
 
+const ditto_problem = "a lone quote mark looks like a ditto mark"
+
+// One table serves as both files. The marks stand in one column, on any two or more of its lines.
+test "no row is lost to ditto marks, wherever they are" (seed: u32) {
+  var rng = random.new(seed)
+  (separator, ending) = (each(",", ";", "\t", "|"), each("\n", "\r\n"))
+  var rows: List<List<Text>> = [["partner", "category", "from", "to", "points", "a,b;c\td|e"]]
+  for at in 0..6 {
+    rows.push(["P{at}", "X", "P0", "P{at}", "1", ["", "a\nb"][rng.below(2)]])
+  }
+
+  var columns = List.filled_by(6, column => column)
+  rng.shuffle(edit columns)
+  marked = rng.below(6)
+  first = rng.between(if marked == 5 { 0 } else { 1 }, 5)  // The header keeps the needed columns.
+  last = rng.between(first + 1, 6)
+
+  var plain = "", dittoed = "", line = 0
+  for at, row in rows {
+    var cells = columns.map(column => {
+      if row[column].chars.any(char => char is ',' | '\n') {
+        "\"{row[column]}\""
+      } else {
+        row[column]
+      }
+    })
+
+    plain.add("{cells.join(separator)}{ending}")
+    if at == first { line = dittoed.count("\n") + 1 }
+    if at == first or at == last or (first < at < last and rng.below(2) == 0) {
+      cells[columns.find(marked) else panic("it's a column")] = "\"{" ".repeat(rng.below(3))}"
+    }
+
+    dittoed.add("{cells.join(separator)}{ending}")
+  }
+
+  expect problem(plain, plain) == "accepted"
+  expect problem(dittoed, plain) == "partners: line {line}: {ditto_problem}"
+  expect problem(plain, dittoed) == "flows: line {line}: {ditto_problem}"
+}
+
+test "a quoted cell is refused just if its quote stands alone, and it could hold a row" {
+  (separator, other) = each((",", ";"), (";", ","), ("\t", "|"), ("|", "\t"))
+  pieces: List<Text> = [" ", separator, other, "\n", "\r", "\u{2028}", "\"\"", "x"]
+  var cells: List<Text> = [""]
+  for _ in 0..4 {
+    cells = [""] + cells.flat_map(cell => pieces.map(piece => cell + piece))
+  }
+
+  for cell in cells {
+    by_line = cell.replace("\r", "\n")
+    is_alone = by_line.cut_text(separator).0.cut('\n').0.bytes.all(byte => byte == ' ')
+    is_ditto = is_alone and by_line.contains("\n") and cell.contains(separator)
+    flows_csv = "from,to,points,note\nSky,Inn,1,".replace(",", separator) + "\"{cell}\"\n"
+    expect problem(two_partners, flows_csv)
+      == if is_ditto { "flows: line 2: {ditto_problem}" } else { "accepted" }
+  }
+}
+
+test "ditto marks are refused even in rows that are otherwise blank" {
+  expect problem(two_partners, "from\tto\tpoints\n\"\t\t\n\"\t\t\nSky\tInn\t1\n")
+    == "flows: line 2: {ditto_problem}"
+}
+
 // These are all different names, though many of them look alike.
 const look_alikes: List<Text> = [
   "sky air",
