@@ -24,7 +24,8 @@ None.
     and no text runs into the other wheel or its names.
 11. In each period, the table's rows for an arc add up to exactly the points out and in that are
     drawn on it.
-12. A run that's refused, or can't save its picture, prints no table.
+12. A run that's refused draws nothing and saves nothing. Neither it, nor one that can't save its
+    picture, prints a table.
 13. The partner that `--first` names has an arc of its own, which is the first clockwise from the top
     on every wheel that's drawn. Nothing else marks it out.
 
@@ -33,6 +34,8 @@ None.
 - A message quotes the cell that it's about, and not the name as it was first listed.
 - Cells may be separated by commas, semicolons, tabs or bars. Blank rows are skipped, even before the
   header. Any other row has to have as many cells as the header.
+- In the rule for ditto marks, a space is only U+0020, and a line break is a line feed or a carriage
+  return. The rule covers the header and blank rows too, and comes ahead of a row's other mistakes.
 - A header that has one of the needed columns twice is refused.
 - A partner that's listed twice, even in another case or spacing, a flow with an unlisted partner, and
   flows with no points at all are refused. Nothing is drawn or saved then.

@@ -94,6 +94,16 @@ CSV files in UTF-8, each with a header. Other columns are ignored.
   most 10^18. Rows with the same `from` and `to` are added together. An earlier period's file is the
   same, with a limit of its own.
 
+A ditto mark (`"`) would open a quoted cell, and swallow the rows down to the next one. So in any file
+and column, a quoted cell is refused, with the line on which its row starts, if both of these are so:
+
+- Only spaces, or nothing, stand between its opening quote mark and the next separator or the line's end.
+- It holds both a line break and the file's separator.
+
+Other quoted cells are read, including notes of several lines. The rule can't tell what was meant. A
+real note is refused if it starts with a line break and holds a separator, so start it with a word. And
+a mark with anything but spaces after it, as in `" again`, can still swallow rows with no warning.
+
 In every file, a partner's or a category's name matches whatever its case, and whatever white space is
 at its ends. Inside it, any run of white space matches one space, including tabs, line breaks and
 no-break spaces. An accented letter matches whether it's typed as one character or two. A name is

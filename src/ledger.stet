@@ -27,26 +27,53 @@ fn Source.error_at(self, line: Int, problem: Str) -> InputError {
   InputError { source: self, message: "line {line}: {problem}" }
 }
 
-// Moves to the next row that isn't blank. Spreadsheets write a blank row as a row of empty cells.
-fn next_row(edit reader: csv.Reader) -> Bool {
-  while reader.next() {
-    if reader.row.any(cell => not unicode.trim(cell).is_empty()) { return true }
-  }
+data DittoMark { line: Size }
 
-  false
+// Two ditto marks are read as the quotes around one cell, which swallows the rows between them.
+// Only a quoted cell can hold a separator, so its text is enough to tell.
+fn looks_like_ditto(cell: Str, separator: csv.Separator) -> Bool {
+  cell.trim_start_chars(" ").get(0) is some(first)
+    and (first == separator or first is '\n' | '\r')
+    and cell.has(separator)
+    and (cell.has('\n') or cell.has('\r'))
 }
 
-fn read_header(edit reader: csv.Reader) -> List<Text> {
-  if next_row(edit reader) { reader.row.map(name => unicode.name_key(name)) } else { [] }
+fn refuse_dittos(reader: csv.Reader, separator: csv.Separator) {
+  if reader.row.any(cell => looks_like_ditto(cell, separator)) {
+    fail DittoMark { line: reader.line }
+  }
+}
+
+// Moves to the next row that isn't blank. Spreadsheets write a blank row as a row of empty cells.
+fn next_row(edit reader: csv.Reader, separator: csv.Separator) -> Bool {
+  loop {
+    has_row = reader.next() catch e {
+      // A ditto mark can spoil the rest of its row. The reader still has the cells up to there.
+      refuse_dittos(reader, separator)
+      fail e
+    }
+
+    if not has_row { return false }
+    refuse_dittos(reader, separator)
+    if reader.row.any(cell => not unicode.trim(cell).is_empty()) { return true }
+  }
+}
+
+fn read_header(edit reader: csv.Reader, separator: csv.Separator) -> List<Text> {
+  if next_row(edit reader, separator) { reader.row.map(name => unicode.name_key(name)) } else { [] }
 }
 
 // Other columns can mislead a guess, so the right separator is the one that finds our columns.
 fn find_separator(text: Str, columns: [Str]) -> csv.Separator {
-  guess = csv.guess_separator(text)
+  var guess = csv.guess_separator(text)
   candidates: [csv.Separator; 5] = [guess, ',', ';', '\t', '|']
   for separator in candidates {
     var reader = csv.reader(text, separator)
-    header = read_header(edit reader) catch _ { continue }
+    header = read_header(edit reader, separator) catch e {
+      if e is DittoMark(_) { guess = separator }  // It may have swallowed our columns.
+      continue
+    }
+
     if columns.all(column => header.any(name => name == column)) { return separator }
   }
 
@@ -55,8 +82,9 @@ fn find_separator(text: Str, columns: [Str]) -> csv.Separator {
 
 fn each_row(source: Source, text: Str, columns: [Str], visit: fn(Row) fails InputError) {
   {
-    var reader = csv.reader(text, find_separator(text, columns))
-    header = read_header(edit reader)
+    separator = find_separator(text, columns)
+    var reader = csv.reader(text, separator)
+    header = read_header(edit reader, separator)
     var indexes = List<Int>()
     for column in columns {
       index = header.find_where(name => name == column)
@@ -68,7 +96,7 @@ fn each_row(source: Source, text: Str, columns: [Str], visit: fn(Row) fails Inpu
       indexes.push(index)
     }
 
-    while next_row(edit reader) {
+    while next_row(edit reader, separator) {
       if reader.row.size != header.size {
         fail csv.ParseError { line: reader.line, kind: :wrong_cell_count }
       }
@@ -85,8 +113,12 @@ fn each_row(source: Source, text: Str, columns: [Str], visit: fn(Row) fails Inpu
 
       visit(Row { line: reader.line, cells })
     }
-  } catch csv.ParseError(e) {
-    fail source.error_at(e.line, "{e.kind.message()}")
+  } catch e {
+    fail match e {
+      InputError(error) => error
+      csv.ParseError(error) => source.error_at(error.line, "{error.kind.message()}")
+      DittoMark(mark) => source.error_at(mark.line, "a lone quote mark looks like a ditto mark")
+    }
   }
 }
 

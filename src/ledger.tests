@@ -91,11 +91,13 @@ test "no row is lost to ditto marks, wherever they are" (seed: u32) {
 
   var columns = List.filled_by(6, column => column)
   rng.shuffle(edit columns)
-  marked = rng.below(6)
-  first = rng.between(if marked == 5 { 0 } else { 1 }, 5)  // The header keeps the needed columns.
+  place = rng.below(6)
+
+  // Needed names stay in the header.
+  first = rng.between(if columns[place] == 5 { 0 } else { 1 }, 5)
   last = rng.between(first + 1, 6)
 
-  var plain = "", dittoed = "", line = 0
+  var plain = "", dittoed = "", line = 0, mark_at = 0
   for at, row in rows {
     var cells = columns.map(column => {
       if row[column].chars.any(char => char is ',' | '\n') {
@@ -106,17 +108,29 @@ test "no row is lost to ditto marks, wherever they are" (seed: u32) {
     })
 
     plain.add("{cells.join(separator)}{ending}")
-    if at == first { line = dittoed.count("\n") + 1 }
+    if at == first {
+      line = dittoed.count("\n") + 1
+      mark_at = dittoed.size + cells[..place].sum(cell => cell.size + 1)
+    }
+
     if at == first or at == last or (first < at < last and rng.below(2) == 0) {
-      cells[columns.find(marked) else panic("it's a column")] = "\"{" ".repeat(rng.below(3))}"
+      cells[place] = "\"{" ".repeat(rng.below(3))}"
     }
 
     dittoed.add("{cells.join(separator)}{ending}")
   }
 
+  // A note's opening quote may close the first mark too soon for the rule. That isn't valid CSV.
+  (before, swallowed) = (dittoed[..mark_at], dittoed[mark_at + 1..].cut('"').0)
+  refusal = if swallowed.contains("\n") and swallowed.contains(separator) {
+    "line {line}: {ditto_problem}"
+  } else {
+    "line {(before + swallowed).count("\n") + 1}: there's text after a cell's closing quote"
+  }
+
   expect problem(plain, plain) == "accepted"
-  expect problem(dittoed, plain) == "partners: line {line}: {ditto_problem}"
-  expect problem(plain, dittoed) == "flows: line {line}: {ditto_problem}"
+  expect problem(dittoed, plain) == "partners: {refusal}"
+  expect problem(plain, dittoed) == "flows: {refusal}"
 }
 
 test "a quoted cell is refused just if its quote stands alone, and it could hold a row" {
@@ -140,6 +154,15 @@ test "a quoted cell is refused just if its quote stands alone, and it could hold
 test "ditto marks are refused even in rows that are otherwise blank" {
   expect problem(two_partners, "from\tto\tpoints\n\"\t\t\n\"\t\t\nSky\tInn\t1\n")
     == "flows: line 2: {ditto_problem}"
+}
+
+test "a ditto mark is found in a header whose columns it swallows" {
+  expect problem(two_partners, "from;\";to;points\nSky;\";Inn;1\n")
+    == "flows: line 1: {ditto_problem}"
+}
+
+test "a header's cell isn't a ditto mark for holding another separator" {
+  expect problem(two_partners, "\",\n,\";from;to;points\n;Sky;Inn;1\n") == "accepted"
 }
 
 // These are all different names, though many of them look alike.
