@@ -838,3 +838,33 @@ test "other quoted cells are read, including notes of several lines" with scenar
       """
   })
 }
+
+test "a line break in a name is drawn as a space, and stays in the table" with scenarios {
+  with_tool(() => {
+    (el, al, hotel, malon, dan) = ("אל", "על", "ישרוטל", "מלון", "דן")
+    write_file("f", "from,to,points\n{el} {al},{hotel},1200\nSky Air,{malon} {dan},300\n")
+    write_file(
+      "p",
+      "partner,category\n{el} {al},Airlines\nSky Air,Airlines\n"
+        + "{hotel},Hotels and inns\n{malon} {dan},Hotels and inns\n",
+    )
+    with_spaces = run_command("p f").stdout
+    write_file(
+      "p",
+      "partner,category\n\"{el}\n{al}\",Airlines\nSky\u{b}Air,Airlines\n"
+        + "{hotel},Hotels\u{85}and\u{c}inns\n{malon}\u{2029}{dan},Hotels and inns\n",
+    )
+    drawn = run_command("p f --table -o wheel.svg")
+    expect drawn.exit_code == 0
+    expect drawn.stderr.starts_with("Points:   1,500 in 2 ribbons\nPartners: 4 on 4 arcs\n")
+    expect drawn.stdout == """
+      partner,category,arc,out,in
+      "{el}\n{al}",Airlines,"{el}\n{al}",1200,0
+      Sky\u{b}Air,Airlines,Sky\u{b}Air,300,0
+      {hotel},Hotels\u{85}and\u{c}inns,{hotel},0,1200
+      {malon}\u{2029}{dan},Hotels\u{85}and\u{c}inns,{malon}\u{2029}{dan},0,300
+
+      """
+    expect read_file("wheel.svg") == with_spaces
+  })
+}

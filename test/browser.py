@@ -14,11 +14,12 @@ from pathlib import Path
 
 from wheels import HAIR, segments, write
 
-# A tooltip can't be measured, so its first line is laid out as one more text.
+# A tooltip can't be measured, so each of its lines is laid out as one more text.
 MEASURE_LETTERS = """svg => {
   for (const tip of svg.querySelectorAll("path title")) {
-    const text = svg.appendChild(document.createElementNS(svg.namespaceURI, "text"))
-    text.textContent = tip.textContent.split("\\n")[0]
+    for (const line of tip.textContent.split("\\n")) {
+      svg.appendChild(document.createElementNS(svg.namespaceURI, "text")).textContent = line
+    }
   }
   return [...svg.querySelectorAll("text")].map(text => {
     const letters = [], range = new Range()
@@ -64,7 +65,7 @@ def lay_out(measure, partners, flows, *options):
 
 
 def is_visible(char):
-    return unicodedata.category(char) not in ["Cf", "Zs"]
+    return unicodedata.category(char) != "Cf" and not char.isspace()
 
 
 def check_reading_order(partners, flows, *options):
@@ -94,6 +95,9 @@ if not shutil.which("chromium"):
     sys.exit()
 
 check_reading_order([("אל על", "Airlines"), ("طيران", "Airlines")], [("אל על", "طيران", 600)])
+for line_break in ["\n", "\x85", "\u2029"]:
+    check_reading_order([(f"אל{line_break}על", "Airlines"), ("ישרוטל", "Hotels")],
+                        [("אל על", "ישרוטל", 1200)])
 
 # Letters from all over the right-to-left scripts, and names with the invisible marks that set a
 # direction, closed or not. Each sends points to the next, and a last pair is folded.
