@@ -868,3 +868,57 @@ test "a line break in a name is drawn as a space, and stays in the table" with s
     expect read_file("wheel.svg") == with_spaces
   })
 }
+
+const line_breaks: List<Text> = [
+  "\n",
+  "\u{b}",
+  "\u{c}",
+  "\r",
+  "\r\n",
+  "\u{85}",
+  "\u{2028}",
+  "\u{2029}",
+]
+
+// Two partners share a folded arc. A text can be long enough to set the width of the page.
+fn draw_with_texts(texts: [Text], is_compared: Bool) -> Text {
+  [partner, minor, category, title, earlier, later] = texts else panic("there are six texts")
+  write_file(
+    "p",
+    "partner,category\n\"{partner}\",X\n\"{minor}\",\"{category}\"\nHut,\"{category}\"\n",
+  )
+  for file in [earlier, later] {
+    write_file(file, "from,to,points\n\"{partner}\",\"{partner}\",1200\n\"{partner}\",Hut,1\n")
+  }
+
+  compare = if is_compared { "--compare '{earlier}'" } else { "" }
+  drawn = run_command("p '{later}' --title '{title}' {compare}")
+  expect drawn.exit_code == 0
+  drawn.stdout
+}
+
+test "a picture is the same with a space for each line break, in any text" (seed: u32)
+    with scenarios {
+  with_tool(() => {
+    var rng = random.new(seed), broken = List<Text>(), spaced = List<Text>()
+    words = ["Sky", "Café", "אל", "طيران", "全日本", "\u{2069}", " ", ""]
+    for at in 0..6 {
+      var text = "{at}", plain = "{at}"
+      for _ in 0..[1, 3, 19][rng.below(3)] {  // More could be too long for a file's name.
+        line_break = line_breaks[rng.below(line_breaks.size)]
+        if text.ends_with("\r") and line_break == "\n" { continue }  // That would be one break.
+        word = words[rng.below(words.size)]
+        text.add(line_break + word)
+        plain.add(" " + word)
+      }
+
+      broken.push(text + ".")
+      spaced.push(plain + ".")
+    }
+
+    is_compared = each(false, true)
+    svg = draw_with_texts(broken, is_compared)
+    expect svg == draw_with_texts(spaced, is_compared)
+    expect svg.count("\nHut</title>") == if is_compared { 2 } else { 1 }
+  })
+}
