@@ -28,6 +28,8 @@ None.
     picture, prints a table.
 13. The partner that `--first` names has an arc of its own, which is the first clockwise from the top
     on every wheel that's drawn. Nothing else marks it out.
+14. A picture is the same whether a name, the title or a heading has a line break or a space between
+    its words.
 
 ## Other rules that a user would notice
 - Headers match whatever their case or surrounding spaces.

@@ -107,7 +107,9 @@ a mark with anything but spaces after it, as in `" again`, can still swallow row
 In every file, a partner's or a category's name matches whatever its case, and whatever white space is
 at its ends. Inside it, any run of white space matches one space, including tabs, line breaks and
 no-break spaces. An accented letter matches whether it's typed as one character or two. A name is
-shown as it was first listed.
+shown as it was first listed, except that the picture has one space for each line break in a name, the
+title or a heading. There, a line break is any of U+000A to U+000D, U+0085, U+2028 and U+2029, and a
+carriage return with its line feed is one.
 
 Nothing else that only looks alike is matched. "SkyAir" isn't "Sky Air", "Cafe" isn't "Café", and a
 zero-width space isn't white space. Case follows Unicode's default rules, which don't pair the Turkish
@@ -178,7 +180,7 @@ Only tested:
 | names.py | No text touches another, a leader, a wheel or the page's edge. Each leader runs from the middle of its arc to that arc's name and totals, and crosses no other. |
 | colors.py | A ribbon has the color of the arc that it leaves. A ring covers just its category's arcs, and the key shows the rings' colors. |
 | comparison.py | Compared wheels have the same size, scale, names, shades and middles. Their headings, totals and changes, and the table, match the input. |
-| browser.py | In Chromium, a right-to-left name doesn't reorder its label or a tooltip, and names of any Latin, Greek or Cyrillic letter in use stay on the page and clear of each other. It's skipped where there's no Chromium. |
+| browser.py | In Chromium, a right-to-left name doesn't reorder its label or a tooltip, even with a line break in it, and names of any Latin, Greek or Cyrillic letter in use stay on the page and clear of each other. It's skipped where there's no Chromium. |
 
 names.py sizes text as Helvetica or Arial would. The viewer picks the font, and the picture only
 estimates widths. So in a much wider font, or if it's full of signs that are wider than Ю, a name

@@ -1,10 +1,26 @@
 // Helps to fit text in the picture.
 import unicode
 
+fn is_line_break(char: Char) -> Bool { char is '\n'..='\r' | '\u{85}' | '\u{2028}' | '\u{2029}' }
+
+// Text is measured and shown with a space for each line break. A viewer would draw some breaks as
+// broken characters, and at others it would forget the marks that `isolated` adds.
+fn on_one_line(text: Str) -> Text {
+  if not text.chars.any(char => is_line_break(char)) { return text }
+  var line = ""
+  for char in text.replace("\r\n", "\n").chars {
+    line.push_char(if is_line_break(char) { ' ' } else { char })
+  }
+
+  line
+}
+
+expect on_one_line("a\r\nb\n\rc \u{2028}d\te") == "a b  c  d\te"
+
 // The viewer picks the font, so this is a generous guess. It only decides how much room is left.
 pub fn width(text: Str, font_size: F64) -> F64 {
   var ems = 0.0
-  for char in text.chars {
+  for char in on_one_line(text).chars {
     ems += match char {
       ' ' | '.' | ',' | 'i' | 'l' => 0.35
       'M' | 'W' | 'm' | 'w' | '@' | '%' => 1.05
@@ -30,9 +46,10 @@ fn is_isolate_mark(char: Char) -> Bool { char is '\u{2066}'..='\u{2069}' }
 // A viewer moves the numbers and arrows beside a right-to-left name, unless the name is between
 // these two invisible marks. Any of its own are dropped, since they could pair up with ours.
 pub fn isolated(name: Str) -> Text {
-  if not name.chars.any(char => may_turn_text(char)) { return name }
+  line = on_one_line(name)
+  if not line.chars.any(char => may_turn_text(char)) { return line }
   var text = "\u{2068}"
-  for char in name.chars {
+  for char in line.chars {
     if not is_isolate_mark(char) { text.push_char(char) }
   }
 
