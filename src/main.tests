@@ -922,3 +922,11 @@ test "a picture is the same with a space for each line break, in any text" (seed
     expect svg.count("\nHut</title>") == if is_compared { 2 } else { 1 }
   })
 }
+
+test "a second header in the list of partners is refused" with scenarios {
+  with_tool(() => {
+    write_file("p", "\u{feff}{a_and_b}\u{feff}Partner, Category\nC,Shops\n")
+    write_file("f", "from,to,points\nA,B,5\n")
+    expect_refusal("p f", 1, "p: line 4: the header is repeated")
+  })
+}
