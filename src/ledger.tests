@@ -250,6 +250,40 @@ test "only a name with the same words is listed twice, and a refusal quotes its 
   }
 }
 
+// A list of one partner, as some program might export it. Its header has just these columns.
+fn exported_list(partner: Str, columns: [Str], separator: Str, edit rng: random.Rng) -> Text {
+  (mark, quote) = (["", "\u{feff}"][rng.below(2)], ["", "\""][rng.below(2)])
+  var header = List<Text>()
+  for column in columns {
+    padding = " ".repeat(rng.below(2))
+    header.push("{quote}{padding}{respelled(column, edit rng)}{padding}{quote}")
+  }
+
+  row = columns.map(column => if column == "partner" { partner } else { "Hotels" })
+  ending = ["\n", "\r\n"][rng.below(2)]
+  "{mark}{header.join(separator)}{ending}{row.join(separator)}{ending}"
+}
+
+test "two joined lists are refused at the second header, however it's written" (seed: u32) {
+  var rng = random.new(seed)
+  separator = each(",", ";", "\t", "|")
+  (before, after) = (["note"][..rng.below(2)], ["note"][..rng.below(2)])
+  (one, other) = each(("partner", "category"), ("category", "partner"))
+  first = exported_list("Partner", before + ["partner", "category"] + after, separator, edit rng)
+  second = exported_list("Inn", before + [one, other] + after, separator, edit rng)
+  flows_csv = "from,to,points\nPartner,Partner,1\n"
+  expect problem(first, flows_csv) == "accepted"
+  expect problem(first + second, flows_csv) == "partners: line 3: the header is repeated"
+}
+
+test "a row isn't a header unless it has both words" {
+  words = ["partner", "category", "Hotels", "partners", "part ner"]
+  (name, category) = (each(words), each(words))
+  is_header = [name, category].sorted() == ["category", "partner"]
+  expect problem("{two_partners}{name},{category}\n", "from,to,points\nSky,Inn,1\n")
+    == if is_header { "partners: line 4: the header is repeated" } else { "accepted" }
+}
+
 test "refuses a bad list of partners" {
   expect problem("", "") == `partners: the header has no "partner" column`
   expect problem("{two_partners}sky,Shops\n", "") == `partners: line 4: "sky" is listed twice`
