@@ -39,6 +39,7 @@ None.
 - In the rule for ditto marks, a space is only U+0020, and a line break is a line feed or a carriage
   return. The rule covers the header and blank rows too, and comes ahead of a row's other mistakes.
 - A header that has one of the needed columns twice is refused.
+- A second header in the list of partners is reported as that, even if it has more or fewer columns.
 - A partner that's listed twice, even in another case or spacing, a flow with an unlisted partner, and
   flows with no points at all are refused. Nothing is drawn or saved then.
 - Points that go both ways make two ribbons, and are never netted.

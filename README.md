@@ -90,6 +90,8 @@ CSV files in UTF-8, each with a header. Other columns are ignored.
 - **Partners** has `partner` and `category`. Its rows are the supplied order, clockwise from the top.
   A list may end in the category that it starts with, and is then turned so that this category starts
   at the top. If it mixes categories in any other way, each is first gathered behind its first partner.
+  A row whose two cells are the words "partner" and "category", in either order, is refused as a
+  repeated header, whatever their case or surrounding spaces, and even after a byte-order mark.
 - **Flows** has `from`, `to` and `points`. Points are whole numbers, in digits only, and add up to at
   most 10^18. Rows with the same `from` and `to` are added together. An earlier period's file is the
   same, with a limit of its own.

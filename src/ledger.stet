@@ -80,10 +80,22 @@ fn find_separator(text: Str, columns: [Str]) -> csv.Separator {
   guess
 }
 
+const partner_columns: [Str; 2] = ["partner", "category"]
+const repeated_header = "the header is repeated"
+
+// A second list's header may not be a valid row of the first. It can have other columns, or a quote
+// after its byte-order mark. So this reads the line as the start of a file.
+fn starts_another_list(text: Str, line: Size, separator: csv.Separator) -> Bool {
+  written = text.lines().get(line - 1) else return false
+  var reader = csv.reader(written, separator)
+  header = read_header(edit reader, separator) catch _ { return false }
+  partner_columns.all(column => header.any(name => name == column))
+}
+
 fn each_row(source: Source, text: Str, columns: [Str], visit: fn(Row) fails InputError) {
+  separator = find_separator(text, columns)
+  var reader = csv.reader(text, separator), header = List<Text>()
   {
-    separator = find_separator(text, columns)
-    var reader = csv.reader(text, separator)
     header = read_header(edit reader, separator)
     var indexes = List<Int>()
     for column in columns {
@@ -116,6 +128,11 @@ fn each_row(source: Source, text: Str, columns: [Str], visit: fn(Row) fails Inpu
   } catch e {
     fail match e {
       InputError(error) => error
+      csv.ParseError(_)
+        if source is :partners
+          and not header.is_empty()
+          and starts_another_list(text, reader.line, separator) =>
+            source.error_at(reader.line, repeated_header)
       csv.ParseError(error) => source.error_at(error.line, "{error.kind.message()}")
       DittoMark(mark) => source.error_at(mark.line, "a lone quote mark looks like a ditto mark")
     }
@@ -126,17 +143,27 @@ fn each_row(source: Source, text: Str, columns: [Str], visit: fn(Row) fails Inpu
 // case, and takes any run of white space as one space.
 fn matching_key(name: Str) -> Text { unicode.name_key(unicode.words(name).join(" ")) }
 
+// Takes the matching keys of a row's partner and category.
+fn is_header(name: Str, category: Str) -> Bool {
+  (without_mark(name), without_mark(category)) is ("partner", "category") | ("category", "partner")
+}
+
+// A list that's joined to another keeps its byte-order mark.
+fn without_mark(key: Str) -> Str { key.trim_prefix("\u{feff}").trim_start() }
+
 // Returns a ledger that has no periods yet.
 fn read_partners(text: Str) -> Ledger {
   var categories = List<Text>(), partners = List<Partner>()
   var category_indexes = Map<Text, Size>(), seen = Set<Text>()
-  each_row(:partners, text, ["partner", "category"], row => {
+  each_row(:partners, text, partner_columns, row => {
     name = row.cells[0]
-    if not seen.add(matching_key(name)) {
+    (key, category_key) = (matching_key(name), matching_key(row.cells[1]))
+    if is_header(key, category_key) { fail Source.partners.error_at(row.line, repeated_header) }
+    if not seen.add(key) {
       fail Source.partners.error_at(row.line, "\"{name}\" is listed twice")
     }
 
-    category = category_indexes.get_or_insert(matching_key(row.cells[1]), categories.size)
+    category = category_indexes.get_or_insert(category_key, categories.size)
     if category == categories.size { categories.push(row.cells[1]) }
     partners.push(Partner { name, category })
   })

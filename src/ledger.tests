@@ -276,6 +276,13 @@ test "two joined lists are refused at the second header, however it's written" (
   expect problem(first + second, flows_csv) == "partners: line 3: the header is repeated"
 }
 
+test "a second header is found even if it has other columns, but a first isn't taken for one" {
+  expect problem("{two_partners}partner,category,note\n", "")
+    == "partners: line 4: the header is repeated"
+  expect problem("\n\u{feff}\"partner\",category\n", "")
+    == "partners: line 2: an unquoted cell contains a quote"
+}
+
 test "a row isn't a header unless it has both words" {
   words = ["partner", "category", "Hotels", "partners", "part ner"]
   (name, category) = (each(words), each(words))
