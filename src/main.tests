@@ -930,3 +930,34 @@ test "a second header in the list of partners is refused" with scenarios {
     expect_refusal("p f", 1, "p: line 4: the header is repeated")
   })
 }
+
+test "a second --compare is refused" with scenarios {
+  with_tool(() => {
+    write_periods("A,Airlines; B,Hotels", "A,B,5", "A,B,6")
+    write_file("q3", "from,to,points\nA,B,7\n")
+    expect_refusal("p q3 --compare q1 --compare q2", 2, "--compare was given twice (see --help)")
+  })
+}
+
+test "an option with a value is refused if it's repeated, ahead of any file" with scenarios {
+  with_tool(() => {
+    write_file("bad", "from,to,points\nSky,Inn,lots\n")
+    (options, name) = each(
+      ("--compare f --compare=f", "--compare"),
+      ("--first Nobody --first Sky", "--first"),
+      ("--title Q --keep-order --title Q", "--title"),
+      ("--fold-below 1 --fold-below 1", "--fold-below"),
+      ("-o wheel.svg --out=wheel.svg", "--out"),
+    )
+    files = each("p f", "p bad", "missing f")
+    expect_refusal("{files} {options}", 2, "{name} was given twice (see --help)")
+  })
+}
+
+test "--table and --keep-order may be repeated" with scenarios {
+  with_tool(() => {
+    flag = each("--table", "--keep-order")
+    repeated = run_command("p f {flag} {flag}")
+    expect repeated.exit_code == 0 and repeated == run_command("p f {flag}")
+  })
+}
