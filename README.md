@@ -25,6 +25,9 @@ In a browser, hover over a ribbon or an arc for its exact points, and for who wa
 | `--keep-order` | Draw the supplied order, and don't search for a better one. |
 | `--table` | Print each partner's figures as CSV, in place of the picture. |
 
+An option that takes a value is refused if it's given twice, even with the same value, before any file
+is read. `--table` and `--keep-order` may be repeated.
+
 It exits with 1 for a mistake in the data, 2 for a bad option or a file that can't be read, and 3 if
 the picture or the table can't be written. A closed pipe ends it quietly, with 141.
 

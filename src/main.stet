@@ -227,7 +227,7 @@ fn run(options: Options) {
 }
 
 fn main() -> u8 {
-  options = cli.read<Options>("chordwheel") catch e { return cli.report(e) }
+  options = cli.read<Options>("chordwheel", reject_repeats: true) catch e { return cli.report(e) }
   run(options) catch failure {
     return io.report(failure.exit_code, "chordwheel: {system.unquoted_line(failure.message)}")
   }
