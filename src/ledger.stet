@@ -21,7 +21,7 @@ pub type Source = partners | flows
 pub data InputError { source: Source, message: Text }
 
 // The cells are trimmed, and in the order in which their columns were asked for.
-data Row { line: Size, cells: List<Text> }
+data Row { line: Size, cells: List<Str> }
 
 fn Source.error_at(self, line: Int, problem: Str) -> InputError {
   InputError { source: self, message: "line {line}: {problem}" }
@@ -32,10 +32,13 @@ data DittoMark { line: Size }
 // Two ditto marks are read as the quotes around one cell, which swallows the rows between them.
 // Only a quoted cell can hold a separator, so its text is enough to tell.
 fn looks_like_ditto(cell: Str, separator: csv.Separator) -> Bool {
-  cell.trim_start_chars(" ").get(0) is some(first)
-    and (first == separator or first is '\n' | '\r')
-    and cell.has(separator)
-    and (cell.has('\n') or cell.has('\r'))
+  for byte in cell.bytes {
+    if byte == separator { return cell.has('\n') or cell.has('\r') }
+    if byte is '\n' | '\r' { return cell.has(separator) }
+    if byte != ' ' { break }
+  }
+
+  false
 }
 
 fn refuse_dittos(reader: csv.Reader, separator: csv.Separator) {
@@ -45,7 +48,11 @@ fn refuse_dittos(reader: csv.Reader, separator: csv.Separator) {
 }
 
 // Moves to the next row that isn't blank. Spreadsheets write a blank row as a row of empty cells.
-fn next_row(edit reader: csv.Reader, separator: csv.Separator) -> Bool {
+fn next_row(
+  edit reader: csv.Reader,
+  separator: csv.Separator,
+  may_have_quotes: Bool = true,
+) -> Bool {
   loop {
     has_row = reader.next() catch e {
       // A ditto mark can spoil the rest of its row. The reader still has the cells up to there.
@@ -54,7 +61,7 @@ fn next_row(edit reader: csv.Reader, separator: csv.Separator) -> Bool {
     }
 
     if not has_row { return false }
-    refuse_dittos(reader, separator)
+    if may_have_quotes { refuse_dittos(reader, separator) }
     if reader.row.any(cell => not unicode.trim(cell).is_empty()) { return true }
   }
 }
@@ -108,12 +115,13 @@ fn each_row(source: Source, text: Str, columns: [Str], visit: fn(Row) fails Inpu
       indexes.push(index)
     }
 
-    while next_row(edit reader, separator) {
+    has_quotes = text.has('"')  // Without any, no time is spent on the ignored columns.
+    while next_row(edit reader, separator, has_quotes) {
       if reader.row.size != header.size {
         fail csv.ParseError { line: reader.line, kind: :wrong_cell_count }
       }
 
-      var cells = List<Text>()
+      var cells = List<Str>()
       for index in indexes {
         cell = unicode.trim(reader.row[index])
         if cell.is_empty() {

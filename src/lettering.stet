@@ -20,12 +20,13 @@ expect on_one_line("a\r\nb\n\rc \u{2028}d\te") == "a b  c  d\te"
 // The viewer picks the font, so this is a generous guess. It only decides how much room is left.
 pub fn width(text: Str, font_size: F64) -> F64 {
   var ems = 0.0
-  for char in on_one_line(text).chars {
+  for char in text.chars {
     ems += match char {
       ' ' | '.' | ',' | 'i' | 'l' => 0.35
       'M' | 'W' | 'm' | 'w' | '@' | '%' => 1.05
       'a'..='z' | '0'..='9' => 0.64
       '!'..='~' => 0.85
+      _ if is_line_break(char) => return width(on_one_line(text), font_size)
       else => if unicode.char_width(char) == 2 { 1.3 } else { 1.1 }
     }
   }
