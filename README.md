@@ -169,6 +169,8 @@ score better than the wheel that's drawn.
 
 Only tested:
 - Reading the files and the options, matching names, printing the summary, and what's saved in `--out`.
+  That includes spotting ditto marks, a repeated header and a repeated option.
+- That a picture is the same with a space for each line break.
 - How well the search does. It's compared with every possible order of some small wheels. Of 50
   shuffled wheels of 50 arcs that each have an order with no crossings, it may miss that on at most 5.
   Comparisons are tried in both ways too, and it may miss at most 2 of 20.
