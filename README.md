@@ -107,7 +107,7 @@ and column, a quoted cell is refused, with the line on which its row starts, if 
 
 Other quoted cells are read, including notes of several lines. The rule can't tell what was meant. A
 real note is refused if it starts with a line break and holds a separator, so start it with a word. And
-a mark with anything but spaces after it, as in `" again`, can still swallow rows with no warning.
+a mark that has other text in its cell, as in `" again`, can still swallow rows with no warning.
 
 In every file, a partner's or a category's name matches whatever its case, and whatever white space is
 at its ends. Inside it, any run of white space matches one space, including tabs, line breaks and
