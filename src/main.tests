@@ -3,30 +3,62 @@ import random
 import server/scenarios { CommandResult, read_file, run_command, write_file }
 import ./samples { Sample }
 
-const partners_csv = """
-  partner,category
-  Sky,Airlines
-  Jet,Airlines
-  Inn,Hotels
-  Spa,Hotels
-  Hut,Hotels
-  """
+// The texts of the files that a test's commands can name. Each file is called what its field is.
+data Inputs { partners: Text, flows: Text, earlier: Text? = none }
 
-const flows_csv = """
-  from,to,points
-  Sky,Inn,600
-  Jet,Spa,4
-  Jet,Hut,6
-  Jet,Sky,390
-  """
+// Here and below, `rows` has "; " between one row and the next.
+fn with_header(header: Str, rows: Str) -> Text { "{header}\n{rows.replace("; ", "\n")}\n" }
 
-fn with_tool(scene: fn()) {
-  scenarios.run(main, autostart: false, files: [("p", partners_csv), ("f", flows_csv)], scene)
+fn flows_csv(rows: Str) -> Text { with_header("from,to,points", rows) }
+
+fn Inputs.of_rows(partners: Str, flows: Str, earlier: Str? = none) -> Inputs {
+  Inputs {
+    partners: with_header("partner,category", partners),
+    flows: flows_csv(flows),
+    earlier: earlier.map(rows => flows_csv(rows)),
+  }
+}
+
+fn Inputs.renamed(self, name: Str, new_name: Str) -> Inputs {
+  Inputs {
+    partners: @partners.replace(name, new_name),
+    flows: @flows.replace(name, new_name),
+    earlier: @earlier.map(text => text.replace(name, new_name)),
+  }
+}
+
+const two_partners = Inputs.of_rows(partners: "A,Airlines; B,Hotels", flows: "A,B,5")
+
+// Spa and Hut are minor, and two ribbons cross as the partners are listed.
+const five_partners = Inputs.of_rows(
+  partners: "Sky,Airlines; Jet,Airlines; Inn,Hotels; Spa,Hotels; Hut,Hotels",
+  flows: "Sky,Inn,600; Jet,Spa,4; Jet,Hut,6; Jet,Sky,390",
+)
+
+// In the later period, three hotels and two shops are minor. Corner Shop has no points.
+const nine_partners = Inputs.of_rows(
+  partners: "Sky Air,Airlines; Jet Two,Airlines; Little Inn,Hotels; Grand Hotel,Hotels; "
+    + "Dune Lodge,Hotels; Pine Motel,Hotels; Corner Shop,Shops; Book Nook,Shops; Mega Mart,Shops",
+  flows: "Sky Air,Grand Hotel,400; Jet Two,Mega Mart,300; Mega Mart,Sky Air,260; "
+    + "Little Inn,Sky Air,10; Dune Lodge,Grand Hotel,8; Grand Hotel,Pine Motel,6; "
+    + "Pine Motel,Dune Lodge,4; Book Nook,Mega Mart,12",
+  earlier: "Sky Air,Grand Hotel,500; Jet Two,Mega Mart,200; Dune Lodge,Jet Two,90; "
+    + "Little Inn,Sky Air,5; Book Nook,Mega Mart,5",
+)
+
+// Plays the scene on a new machine, which has the program and these files.
+fn with_inputs(inputs: Inputs, scene: fn()) {
+  scenarios.run(main, autostart: false, () => {
+    write_file("partners", inputs.partners)
+    write_file("flows", inputs.flows)
+    if inputs.earlier is some(text) { write_file("earlier", text) }
+    scene()
+  })
 }
 
 test "prints a summary" with scenarios {
-  with_tool(() => {
-    expect run_command("p f").stderr == """
+  with_inputs(five_partners, () => {
+    expect run_command("partners flows").stderr == """
       Points:   1,000 in 3 ribbons
       Partners: 5 on 4 arcs
       Score:    6000 as supplied, 0 as drawn, down 100.0%
@@ -36,14 +68,14 @@ test "prints a summary" with scenarios {
 }
 
 test "a mixed list is scored as gathered, and its fall is a share of that" with scenarios {
-  with_tool(() => {
-    // As written, nothing crosses.
-    write_file(
-      "p",
-      "partner,category\nA,Airlines\nB,Hotels\nC,Shops\nD,Airlines\nE,Hotels\nF,Shops",
-    )
-    write_file("f", "from,to,points\nA,B,1\nB,C,1\nC,D,1\nD,E,1\nE,F,1\nF,A,1\n")
-    expect run_command("p f").stderr.ends_with("Score:    5 as supplied, 3 as drawn, down 40.0%\n")
+  // As written, nothing crosses.
+  inputs = Inputs.of_rows(
+    partners: "A,Airlines; B,Hotels; C,Shops; D,Airlines; E,Hotels; F,Shops",
+    flows: "A,B,1; B,C,1; C,D,1; D,E,1; E,F,1; F,A,1",
+  )
+  with_inputs(inputs, () => {
+    expect run_command("partners flows").stderr
+      .ends_with("Score:    5 as supplied, 3 as drawn, down 40.0%\n")
   })
 }
 
@@ -65,150 +97,118 @@ test "the percentage is the fall as a share of the supplied score, to the neares
 }
 
 test "--keep-order leaves the tangle" with scenarios {
-  with_tool(() => {
-    expect run_command("p f --keep-order").stderr.ends_with("6000 as supplied, 6000 as drawn\n")
+  with_inputs(five_partners, () => {
+    expect run_command("partners flows --keep-order").stderr
+      .ends_with("6000 as supplied, 6000 as drawn\n")
   })
 }
 
 test "a list that ends in its first category isn't tangled by drawing it" with scenarios {
-  with_tool(() => {
-    // Each partner only sends to the next, so nothing crosses as they're listed.
-    var partners = "partner,category\n", flows = "from,to,points\n"
-    for at in 0..30 {
-      partners.add("P{at},{if 10 <= at < 20 { "Hotels" } else { "Airlines" }}\n")
-      flows.add("P{at},P{(at + 1) % 30},1\n")
-    }
+  // Each partner only sends to the next, so nothing crosses as they're listed.
+  var partners = "partner,category\n", flows = "from,to,points\n"
+  for at in 0..30 {
+    partners.add("P{at},{if 10 <= at < 20 { "Hotels" } else { "Airlines" }}\n")
+    flows.add("P{at},P{(at + 1) % 30},1\n")
+  }
 
-    write_file("p", partners)
-    write_file("f", flows)
-    summary = run_command(each("p f", "p f --keep-order")).stderr
+  with_inputs(Inputs { partners, flows }, () => {
+    summary = run_command(each("partners flows", "partners flows --keep-order")).stderr
     expect summary.ends_with(" 0 as supplied, 0 as drawn\n")
   })
 }
 
 test "untangles a wheel whose categories and partners both have to move" with scenarios {
-  with_tool(() => {
-    write_file(
-      "p",
-      """
-        partner,category
-        A,Airlines
-        B,Hotels
-        C,Hotels
-        D,Hotels
-        E,Shops
-        F,Shops
-        G,Shops
-        H,Shops
-        """,
-    )
-    rows = "A,G,30 C,E,80 A,D,10 E,G,20 F,E,90 B,E,40 B,F,40 D,C,70 D,E,70 G,H,60 C,B,20"
-    write_file("f", "from,to,points\n{rows.replace(" ", "\n")}")
-    expect run_command("p f").stderr.ends_with(" 2400 as supplied, 0 as drawn, down 100.0%\n")
+  inputs = Inputs.of_rows(
+    partners: "A,Airlines; B,Hotels; C,Hotels; D,Hotels; E,Shops; F,Shops; G,Shops; H,Shops",
+    flows: "A,G,30; C,E,80; A,D,10; E,G,20; F,E,90; B,E,40; B,F,40; D,C,70; D,E,70; G,H,60; C,B,20",
+  )
+  with_inputs(inputs, () => {
+    expect run_command("partners flows").stderr
+      .ends_with(" 2400 as supplied, 0 as drawn, down 100.0%\n")
   })
 }
 
-// Writes 50 partners in up to 8 categories, and some 65 flows. In the order P0, P1 and so on, the
+// Makes 50 partners in up to 8 categories, and some 65 flows. In the order P0, P1 and so on, the
 // categories are unbroken and nothing crosses, but the partners are listed shuffled.
-fn write_shuffled_wheel(edit rng: random.Rng) {
+fn shuffled_wheel(edit rng: random.Rng) -> Inputs {
   categories = List.filled_by(50, _ => rng.below(8)).sorted()
-  var rows = List.filled_by(50, at => "P{at},C{categories[at]}\n")
-  rng.shuffle(edit rows)
-  write_file("p", "partner,category\n{rows.join("")}")
+  var partners = List.filled_by(50, at => "P{at},C{categories[at]}")
+  rng.shuffle(edit partners)
 
-  var chords = List<(Int, Int)>(), flows = "from,to,points\n"
+  var chords = List<(Int, Int)>(), flows = List<Text>()
   for _ in 0..1000 {
     (from, to) = (rng.below(50), rng.below(50))
     (low, high) = (min(from, to), max(from, to))
     if low == high or chords.has((low, high)) { continue }
     if chords.any(((a, b)) => a < low < b < high or low < a < high < b) { continue }
     chords.push((low, high))
-    flows.add("P{from},P{to},{rng.between(1, 100)}\n")
+    flows.push("P{from},P{to},{rng.between(1, 100)}")
   }
 
-  write_file("f", flows)
+  Inputs.of_rows(partners.join("; "), flows.join("; "))
 }
 
 // The search may miss the best order, so a few misses are allowed. With a tenth of its shakes, or a
 // hundredth of its effort, it misses more than that.
 test "untangles nearly all of 50 shuffled wheels that needn't have a crossing" with scenarios {
   set_time_limit(120s)
-  with_tool(() => {
-    var rng = random.new(1), missed = 0
-    for _ in 0..50 {
-      write_shuffled_wheel(edit rng)
-      if not run_command("p f --fold-below 0").stderr.contains(" 0 as drawn") { missed += 1 }
-    }
+  var rng = random.new(1), missed = 0
+  for _ in 0..50 {
+    with_inputs(shuffled_wheel(edit rng), () => {
+      summary = run_command("partners flows --fold-below 0").stderr
+      if not summary.contains(" 0 as drawn") { missed += 1 }
+    })
+  }
 
-    expect missed <= 5
-  })
+  expect missed <= 5
 }
 
 test "minor partners are folded even where that forces a crossing" with scenarios {
-  with_tool(() => {
-    // A, B and C all trade with each other, and each has a minor partner of its own beside it.
-    write_file("p", "partner,category\nA,X\nAx,X\nB,X\nBx,X\nC,X\nCx,X\n")
-    write_file("f", "from,to,points\nA,B,1000\nB,C,1000\nC,A,1000\nA,Ax,1\nB,Bx,1\nC,Cx,1\n")
-    expect run_command("p f --fold-below 0").stderr
+  // A, B and C all trade with each other, and each has a minor partner of its own beside it.
+  inputs = Inputs.of_rows(
+    partners: "A,X; Ax,X; B,X; Bx,X; C,X; Cx,X",
+    flows: "A,B,1000; B,C,1000; C,A,1000; A,Ax,1; B,Bx,1; C,Cx,1",
+  )
+  with_inputs(inputs, () => {
+    expect run_command("partners flows --fold-below 0").stderr
       .ends_with("6 on 6 arcs\nScore:    0 as supplied, 0 as drawn\n")
-    expect run_command("p f").stderr
+    expect run_command("partners flows").stderr
       .ends_with("6 on 4 arcs\nScore:    1000 as supplied, 1000 as drawn\n")
   })
 }
 
 test "a partner may have the name of a folded arc" with scenarios {
-  with_tool(() => {
-    write_file("p", partners_csv.replace("Inn", "Other Hotels (2)"))
-    write_file("f", flows_csv.replace("Inn", "Other Hotels (2)"))
-    svg = run_command("p f").stdout
+  with_inputs(five_partners.renamed("Inn", "Other Hotels (2)"), () => {
+    svg = run_command("partners flows").stdout
     expect svg.contains("<title>Other Hotels (2): 0 out, 600 in</title>")
     expect svg.contains("<title>Other Hotels (2): 0 out, 10 in\nSpa\nHut</title>")
   })
 }
 
 test "--fold-below takes a percentage" with scenarios {
-  with_tool(() => {
-    expect run_command("p f --fold-below 0.25").stderr.contains("5 on 5 arcs")
-    expect run_command("p f --fold-below {each("-1", "100.01", "lots")}").exit_code == 2
+  with_inputs(five_partners, () => {
+    expect run_command("partners flows --fold-below 0.25").stderr.contains("5 on 5 arcs")
+    expect run_command("partners flows --fold-below {each("-1", "100.01", "lots")}").exit_code == 2
   })
 }
 
 test "a mistake in the data names its file and line" with scenarios {
-  with_tool(() => {
-    write_file("bad", "from,to,points\nSky,Bus,1\n")
-    expect run_command("p bad") == CommandResult {
+  with_inputs(Inputs { ..five_partners, flows: flows_csv("Sky,Bus,1") }, () => {
+    expect run_command("partners flows") == CommandResult {
       exit_code: 1,
-      stderr: "chordwheel: bad: line 2: \"Bus\" isn't in the list of partners\n",
+      stderr: "chordwheel: flows: line 2: \"Bus\" isn't in the list of partners\n",
     }
   })
 }
 
 test "a category is one, however its words are spaced" with scenarios {
-  with_tool(() => {
-    write_file(
-      "p",
-      """
-        partner,category
-        Avis,Car hire
-        Sky Air,Airlines
-        Hertz,Car  hire
-        Sixt,Car\u{a0}hire
-        Inn,Hotels
-        Europcar,Car hire
-        """,
-    )
-    write_file(
-      "f",
-      """
-        from,to,points
-        Avis,Sky Air,10
-        Hertz,Sky Air,10
-        Sixt,Sky Air,10
-        Europcar,Inn,10
-        Inn,Sky Air,500
-        """,
-    )
-    drawn = run_command("p f --fold-below 5")
+  inputs = Inputs.of_rows(
+    partners: "Avis,Car hire; Sky Air,Airlines; Hertz,Car  hire; Sixt,Car\u{a0}hire; Inn,Hotels; "
+      + "Europcar,Car hire",
+    flows: "Avis,Sky Air,10; Hertz,Sky Air,10; Sixt,Sky Air,10; Europcar,Inn,10; Inn,Sky Air,500",
+  )
+  with_inputs(inputs, () => {
+    drawn = run_command("partners flows --fold-below 5")
     expect drawn.stderr.starts_with("Points:   540 in 3 ribbons\nPartners: 6 on 3 arcs\n")
     expect drawn.stdout.contains("Other Car hire (4): 40 out, 0 in\nAvis\nHertz\nSixt\nEuropcar<")
     expect drawn.stdout.count("hire</text>") == 1
@@ -216,57 +216,53 @@ test "a category is one, however its words are spaced" with scenarios {
 }
 
 test "a flow finds its partner, however its words are spaced" with scenarios {
-  with_tool(() => {
-    write_file("p", "partner,category\nSky Air,Airlines\nGrand  Inn,Hotels\n")
-    write_file(
-      "f",
-      """
-        from,to,points
-        Grand Inn,Sky\u{a0}Air,1
-        grand inn,SKY   AIR,20
-        Grand Inn,"Sky\nAir",300
-        Grand\tInn,Sky \u{a0}Air,4000
-        """,
-    )
-    drawn = run_command("p f")
+  inputs = Inputs.of_rows(
+    partners: "Sky Air,Airlines; Grand  Inn,Hotels",
+    flows: "Grand Inn,Sky\u{a0}Air,1; grand inn,SKY   AIR,20; Grand Inn,\"Sky\nAir\",300; "
+      + "Grand\tInn,Sky \u{a0}Air,4000",
+  )
+  with_inputs(inputs, () => {
+    drawn = run_command("partners flows")
     expect drawn.stderr.starts_with("Points:   4,321 in 1 ribbon\nPartners: 2 on 2 arcs\n")
     expect drawn.stdout.contains("<title>Grand  Inn → Sky Air: 4,321</title>")
   })
 }
 
 test "a partner that's listed again with other spacing is refused" with scenarios {
-  with_tool(() => {
-    write_file("p", "partner,category\nSky Air,Airlines\nInn,Hotels\nsky  air,Airlines\n")
-    write_file("f", "from,to,points\nSky Air,Inn,5\n")
-    expect run_command("p f") == CommandResult {
+  inputs = Inputs.of_rows(
+    partners: "Sky Air,Airlines; Inn,Hotels; sky  air,Airlines",
+    flows: "Sky Air,Inn,5",
+  )
+  with_inputs(inputs, () => {
+    expect run_command("partners flows") == CommandResult {
       exit_code: 1,
-      stderr: "chordwheel: p: line 4: \"sky  air\" is listed twice\n",
+      stderr: "chordwheel: partners: line 4: \"sky  air\" is listed twice\n",
     }
   })
 }
 
 test "a name without its space is another name" with scenarios {
-  with_tool(() => {
-    write_file("p", "partner,category\nSky Air,Airlines\nInn,Hotels\n")
-    write_file("f", "from,to,points\nInn,Sky Air,5\nInn,SkyAir,5\n")
-    expect run_command("p f") == CommandResult {
+  inputs =
+    Inputs.of_rows(partners: "Sky Air,Airlines; Inn,Hotels", flows: "Inn,Sky Air,5; Inn,SkyAir,5")
+  with_inputs(inputs, () => {
+    expect run_command("partners flows") == CommandResult {
       exit_code: 1,
-      stderr: "chordwheel: f: line 3: \"SkyAir\" isn't in the list of partners\n",
+      stderr: "chordwheel: flows: line 3: \"SkyAir\" isn't in the list of partners\n",
     }
   })
 }
 
 test "a missing file or operand exits with 2" with scenarios {
-  with_tool(() => {
-    expect run_command("x f")
+  with_inputs(five_partners, () => {
+    expect run_command("x flows")
       == CommandResult { exit_code: 2, stderr: "chordwheel: x: no such file or folder\n" }
-    expect run_command("p").exit_code == 2
+    expect run_command("partners").exit_code == 2
   })
 }
 
 test "draws a ribbon for each total, and names the folded partners" with scenarios {
-  with_tool(() => {
-    svg = run_command("p f").stdout
+  with_inputs(five_partners, () => {
+    svg = run_command("partners flows").stdout
     expect svg.starts_with("<svg ") and svg.ends_with("</svg>\n")
     expect svg.count("→") == 3
     for tip in [
@@ -282,47 +278,43 @@ test "draws a ribbon for each total, and names the folded partners" with scenari
 }
 
 test "--out saves the same picture, but never over an input" with scenarios {
-  with_tool(() => {
-    expect run_command("p f -o wheel.svg").stdout == ""
-    expect read_file("wheel.svg") == run_command("p f").stdout
-    expect run_command("p f -o f")
-      == CommandResult { exit_code: 2, stderr: "chordwheel: --out would overwrite f\n" }
-    expect read_file("f") == flows_csv
-    expect run_command("p f -o nowhere/wheel.svg").exit_code == 3
+  with_inputs(five_partners, () => {
+    expect run_command("partners flows -o wheel.svg").stdout == ""
+    expect read_file("wheel.svg") == run_command("partners flows").stdout
+    expect run_command("partners flows -o flows")
+      == CommandResult { exit_code: 2, stderr: "chordwheel: --out would overwrite flows\n" }
+    expect read_file("flows") == five_partners.flows
+    expect run_command("partners flows -o nowhere/wheel.svg").exit_code == 3
   })
 }
 
 test "an input that --out names is left as it was, for the next run" with scenarios {
-  with_tool(() => {
-    partners = "partner,category\nSky Air,Airlines\nInn,Hotels\n"
-    flows = "from,to,points\nSky Air,Inn,1200\n"
-    write_file("p", partners)
-    write_file("f", flows)
-    input = each("p", "f")
-    expect run_command("p f -o {each("", "./")}{input}")
+  inputs = Inputs.of_rows(partners: "Sky Air,Airlines; Inn,Hotels", flows: "Sky Air,Inn,1200")
+  with_inputs(inputs, () => {
+    input = each("partners", "flows")
+    expect run_command("partners flows -o {each("", "./")}{input}")
       == CommandResult { exit_code: 2, stderr: "chordwheel: --out would overwrite {input}\n" }
-    expect read_file("p") == partners and read_file("f") == flows
+    expect read_file("partners") == inputs.partners and read_file("flows") == inputs.flows
 
-    saved = run_command("p f -o wheel.svg")
+    saved = run_command("partners flows -o wheel.svg")
     expect saved.exit_code == 0 and saved.stdout == ""
     expect saved.stderr.starts_with("Points:   1,200 in 1 ribbon\nPartners: 2 on 2 arcs\n")
-    expect read_file("p") == partners and read_file("f") == flows
+    expect read_file("partners") == inputs.partners and read_file("flows") == inputs.flows
   })
 }
 
 test "a name can't add markup" with scenarios {
-  with_tool(() => {
-    write_file("p", "partner,category\n<script>,<b>\nB&B\u{1},<b>\n")
-    write_file("f", "from,to,points\n<script>,B&B\u{1},1\n")
-    svg = run_command("p f").stdout
+  inputs = Inputs.of_rows(partners: "<script>,<b>; B&B\u{1},<b>", flows: "<script>,B&B\u{1},1")
+  with_inputs(inputs, () => {
+    svg = run_command("partners flows").stdout
     expect svg.contains("&lt;script&gt; → B&amp;B\u{fffd}: 1")
     expect not svg.contains("<script") and not svg.contains("<b>")
   })
 }
 
 test "names each arc clockwise, with its totals, under the title and over the key" with scenarios {
-  with_tool(() => {
-    svg = run_command("p f --keep-order --title Q3").stdout
+  with_inputs(five_partners, () => {
+    svg = run_command("partners flows --keep-order --title Q3").stdout
     texts = ["Q3", "Sky", "600 out · 390 in", "Jet", "Inn", "Other Hotels (2)", "Airlines"]
     found = texts.filter_map(text => {
       svg.find_bytes(">{text}</text>") else svg.find_bytes(">{text}</tspan>")
@@ -333,33 +325,14 @@ test "names each arc clockwise, with its totals, under the title and over the ke
 }
 
 test "--table has a row for every partner, in place of the picture" with scenarios {
-  with_tool(() => {
-    bed = `"Bed, Board & ""Bar"""`
-    write_file(
-      "p",
-      """
-        partner,category
-        Sky Air,Airlines
-        Pod,Hotels
-        {bed},Hotels
-        Tent,HOTELS
-        Hop,Airlines
-        Hut,Hotels
-        """,
-    )
-    write_file(
-      "f",
-      """
-        from,to,points
-        {bed},Sky Air,9000
-        Sky Air,Sky Air,900
-        Pod,Sky Air,30
-        Pod,Tent,20
-        Sky Air,Hop,45
-        pod,sky  air,5
-        """,
-    )
-    printed = run_command("p f --table")
+  bed = `"Bed, Board & ""Bar"""`
+  inputs = Inputs.of_rows(
+    partners: "Sky Air,Airlines; Pod,Hotels; {bed},Hotels; Tent,HOTELS; Hop,Airlines; Hut,Hotels",
+    flows: "{bed},Sky Air,9000; Sky Air,Sky Air,900; Pod,Sky Air,30; Pod,Tent,20; "
+      + "Sky Air,Hop,45; pod,sky  air,5",
+  )
+  with_inputs(inputs, () => {
+    printed = run_command("partners flows --table")
     expect printed.exit_code == 0
     expect printed.stdout == """
       partner,category,arc,out,in
@@ -372,15 +345,17 @@ test "--table has a row for every partner, in place of the picture" with scenari
 
       """
     expect printed.stderr.starts_with("Points:   10,000 in 5 ribbons\nPartners: 6 on 4 arcs\n")
-    expect printed.stderr == run_command("p f").stderr
+    expect printed.stderr == run_command("partners flows").stderr
   })
 }
 
 test "the table adds nothing to a name, and quotes a folded arc's whole" with scenarios {
-  with_tool(() => {
-    write_file("p", "partner,category\n\u{5d0},=X\nB,\"\u{5d1},\"\nC,\"\u{5d1},\"\n")
-    write_file("f", "from,to,points\n\u{5d0},\u{5d0},5\n")
-    expect run_command("p f --table").stdout == """
+  inputs = Inputs.of_rows(
+    partners: "\u{5d0},=X; B,\"\u{5d1},\"; C,\"\u{5d1},\"",
+    flows: "\u{5d0},\u{5d0},5",
+  )
+  with_inputs(inputs, () => {
+    expect run_command("partners flows --table").stdout == """
       partner,category,arc,out,in
       \u{5d0},=X,\u{5d0},5,5
       B,"\u{5d1},","Other \u{5d1}, (2)",0,0
@@ -391,27 +366,29 @@ test "the table adds nothing to a name, and quotes a folded arc's whole" with sc
 }
 
 test "with --out, the table is printed only once the picture is saved" with scenarios {
-  with_tool(() => {
-    expect run_command("p f --table -o wheel.svg") == run_command("p f --table")
-    expect read_file("wheel.svg") == run_command("p f").stdout
-    for (arguments, exit_code) in [("p p", 1), ("p f -o f", 2), ("p f -o nowhere/wheel.svg", 3)] {
+  with_inputs(five_partners, () => {
+    expect run_command("partners flows --table -o wheel.svg")
+      == run_command("partners flows --table")
+    expect read_file("wheel.svg") == run_command("partners flows").stdout
+    for (arguments, exit_code) in [
+      ("partners partners", 1),
+      ("partners flows -o flows", 2),
+      ("partners flows -o nowhere/wheel.svg", 3),
+    ] {
       refused = run_command("{arguments} --table")
       expect refused.exit_code == exit_code and refused.stdout == ""
     }
   })
 }
 
-// Each argument has a file's rows, with semicolons between them.
-fn write_periods(partners: Str, earlier: Str, later: Str) {
-  write_file("p", "partner,category\n{partners.replace("; ", "\n")}\n")
-  write_file("q1", "from,to,points\n{earlier.replace("; ", "\n")}\n")
-  write_file("q2", "from,to,points\n{later.replace("; ", "\n")}\n")
-}
-
 test "compared wheels are headed by their files, and the later shows each change" with scenarios {
-  with_tool(() => {
-    write_periods("A,X; B,X; C,Y; D,Y; E,Z", "A,B,1000; C,A,1; D,A,1", "A,E,1120; C,D,2")
-    svg = run_command("p q2 --compare ./q1 --keep-order --title Q").stdout
+  inputs = Inputs.of_rows(
+    partners: "A,X; B,X; C,Y; D,Y; E,Z",
+    flows: "A,E,1120; C,D,2",
+    earlier: "A,B,1000; C,A,1; D,A,1",
+  )
+  with_inputs(inputs, () => {
+    svg = run_command("partners flows --compare ./earlier --keep-order --title Q").stdout
     texts = svg.split('<').filter_map(tag => {
       if tag.starts_with("text") or tag.starts_with("tspan") { tag.cut('>').1 } else { none }
     })
@@ -420,9 +397,9 @@ test "compared wheels are headed by their files, and the later shows each change
       .filter(text => not text.is_empty())
       .join("|")
       .starts_with(
-        "Q|./q1|1,002 points|A|1.00k out · 2 in|B|0 out · 1.00k in"
+        "Q|./earlier|1,002 points|A|1.00k out · 2 in|B|0 out · 1.00k in"
           + "|2 out · 0 in|Other Y (2)|0 out · 0 in|E"
-          + "|q2|1,122 points|A|1.12k out · 0 in (+12%)|B|0 out · 0 in (-100%)"
+          + "|flows|1,122 points|A|1.12k out · 0 in (+12%)|B|0 out · 0 in (-100%)"
           + "|2 out · 2 in (+100%)|Other Y (2)|0 out · 1.12k in (new)|E"
           + "|X|Y|Z|Ribbons "
       )
@@ -432,45 +409,55 @@ test "compared wheels are headed by their files, and the later shows each change
 }
 
 test "a mistake in the earlier period names its file" with scenarios {
-  with_tool(() => {
-    write_periods(
-      "Sky Air,Airlines; Inn,Hotels",
-      "Inn,Sky Air,5; Old Inn,Sky Air,5",
-      "Inn,Sky Air,8",
-    )
-    expect run_command("p q2 --compare q1 --table") == CommandResult {
+  inputs = Inputs.of_rows(
+    partners: "Sky Air,Airlines; Inn,Hotels",
+    flows: "Inn,Sky Air,8",
+    earlier: "Inn,Sky Air,5; Old Inn,Sky Air,5",
+  )
+  with_inputs(inputs, () => {
+    expect run_command("partners flows --compare earlier --table") == CommandResult {
       exit_code: 1,
-      stderr: "chordwheel: q1: line 3: \"Old Inn\" isn't in the list of partners\n",
+      stderr: "chordwheel: earlier: line 3: \"Old Inn\" isn't in the list of partners\n",
     }
 
-    expect run_command("p q1 --compare q2") == run_command("p q2 --compare q1")
-    write_file("q1", "from,to,points\nInn,Inn,0\n")
-    expect run_command("p q2 --compare q1")
-      == CommandResult { exit_code: 1, stderr: "chordwheel: q1: no points move between partners\n" }
-    expect run_command("p q2 --compare x")
+    expect run_command("partners earlier --compare flows")
+      == run_command("partners flows --compare earlier")
+  })
+
+  with_inputs(Inputs { ..inputs, earlier: flows_csv("Inn,Inn,0") }, () => {
+    expect run_command("partners flows --compare earlier") == CommandResult {
+      exit_code: 1,
+      stderr: "chordwheel: earlier: no points move between partners\n",
+    }
+
+    expect run_command("partners flows --compare x")
       == CommandResult { exit_code: 2, stderr: "chordwheel: x: no such file or folder\n" }
   })
 }
 
 test "--out overwrites none of a comparison's inputs" with scenarios {
-  with_tool(() => {
-    write_periods("Sky Air,Airlines; Inn,Hotels", "Inn,Sky Air,5", "Inn,Sky Air,8")
-    input = each("p", "q1", "q2")
+  inputs = Inputs.of_rows(
+    partners: "Sky Air,Airlines; Inn,Hotels",
+    flows: "Inn,Sky Air,8",
+    earlier: "Inn,Sky Air,5",
+  )
+  with_inputs(inputs, () => {
+    input = each("partners", "earlier", "flows")
     before = read_file(input)
-    expect run_command("p q2 --compare q1 --table -o {input}")
+    expect run_command("partners flows --compare earlier --table -o {input}")
       == CommandResult { exit_code: 2, stderr: "chordwheel: --out would overwrite {input}\n" }
     expect read_file(input) == before
   })
 }
 
 test "only a partner that's minor in both periods is folded" with scenarios {
-  with_tool(() => {
-    write_periods(
-      "Sky Air,Airlines; Hop,Airlines; Inn,Hotels; Pod,Hotels; Lodge,Hotels; Tent,Hotels",
-      "Inn,Sky Air,20; Pod,Sky Air,19; Sky Air,Tent,1; Sky Air,Hop,60",
-      "Inn,Sky Air,50; Lodge,Sky Air,200; Pod,Sky Air,199; Sky Air,Hop,551",
-    )
-    compared = run_command("p q2 --compare q1 --fold-below 10 --table -o wheels.svg")
+  inputs = Inputs.of_rows(
+    partners: "Sky Air,Airlines; Hop,Airlines; Inn,Hotels; Pod,Hotels; Lodge,Hotels; Tent,Hotels",
+    flows: "Inn,Sky Air,50; Lodge,Sky Air,200; Pod,Sky Air,199; Sky Air,Hop,551",
+    earlier: "Inn,Sky Air,20; Pod,Sky Air,19; Sky Air,Tent,1; Sky Air,Hop,60",
+  )
+  with_inputs(inputs, () => {
+    compared = run_command("partners flows --compare earlier --fold-below 10 --table -o wheels.svg")
     expect compared.exit_code == 0
     expect compared.stdout == """
       partner,category,arc,out_before,in_before,out,in,change
@@ -483,11 +470,11 @@ test "only a partner that's minor in both periods is folded" with scenarios {
 
       """
     expect compared.stderr == """
-      q1
+      earlier
       Points:   100 in 4 ribbons
       Partners: 6 on 5 arcs
       Score:    0 as supplied, 0 as drawn
-      q2
+      flows
       Points:   1,000 in 4 ribbons
       Partners: 6 on 5 arcs
       Score:    0 as supplied, 0 as drawn
@@ -497,49 +484,49 @@ test "only a partner that's minor in both periods is folded" with scenarios {
 }
 
 test "both wheels get the order with the lowest sum that's no worse in either" with scenarios {
-  with_tool(() => {
-    write_periods(
-      "A,Airlines; B,Airlines; C,Airlines; D,Hotels; E,Hotels; F,Hotels",
-      "A,B,30; A,C,40; B,E,40; C,F,40; E,F,40",
-      "A,F,30; B,E,40; B,F,30; C,E,20; C,F,20",
-    )
-    compared = run_command("p q2 --compare q1 -o wheels.svg")
+  inputs = Inputs.of_rows(
+    partners: "A,Airlines; B,Airlines; C,Airlines; D,Hotels; E,Hotels; F,Hotels",
+    flows: "A,F,30; B,E,40; B,F,30; C,E,20; C,F,20",
+    earlier: "A,B,30; A,C,40; B,E,40; C,F,40; E,F,40",
+  )
+  with_inputs(inputs, () => {
+    compared = run_command("partners flows --compare earlier -o wheels.svg")
     expect compared.exit_code == 0
     expect compared.stdout == ""
     expect compared.stderr == """
-      q1
+      earlier
       Points:   190 in 5 ribbons
       Partners: 6 on 6 arcs
       Score:    3200 as supplied, 1200 as drawn, down 62.5%
-      q2
+      flows
       Points:   140 in 5 ribbons
       Partners: 6 on 6 arcs
       Score:    800 as supplied, 600 as drawn, down 25.0%
 
       """
 
-    kept = run_command("p q2 --compare q1 --keep-order").stderr
-    expect kept.contains("3200 as supplied, 3200 as drawn\nq2\n")
+    kept = run_command("partners flows --compare earlier --keep-order").stderr
+    expect kept.contains("3200 as supplied, 3200 as drawn\nflows\n")
     expect kept.ends_with("800 as supplied, 800 as drawn\n")
   })
 }
 
 test "one period isn't tangled to untangle the other" with scenarios {
-  with_tool(() => {
-    write_periods(
-      "A,Shops; B,Shops; C,Shops; D,Shops",
-      "A,B,5; B,C,5; C,D,5; D,A,5",
-      "A,C,100; B,D,100",
-    )
-    compared = run_command("p q2 --compare q1 -o wheels.svg")
+  inputs = Inputs.of_rows(
+    partners: "A,Shops; B,Shops; C,Shops; D,Shops",
+    flows: "A,C,100; B,D,100",
+    earlier: "A,B,5; B,C,5; C,D,5; D,A,5",
+  )
+  with_inputs(inputs, () => {
+    compared = run_command("partners flows --compare earlier -o wheels.svg")
     expect compared.exit_code == 0
     expect compared.stdout == ""
     expect compared.stderr == """
-      q1
+      earlier
       Points:   20 in 4 ribbons
       Partners: 4 on 4 arcs
       Score:    0 as supplied, 0 as drawn
-      q2
+      flows
       Points:   200 in 2 ribbons
       Partners: 4 on 4 arcs
       Score:    10000 as supplied, 10000 as drawn
@@ -549,14 +536,14 @@ test "one period isn't tangled to untangle the other" with scenarios {
 }
 
 test "the table has each partner's change, as a whole percentage" with scenarios {
-  with_tool(() => {
-    write_periods(
-      "Hub,Airlines; Up,Shops; Down,Shops; Flat,Shops; Dip,Shops; "
-        + "Gone,Shops; Idle,Shops; Fresh,Shops; Turned,Shops",
-      "Up,Hub,200; Down,Hub,200; Flat,Hub,1000; Dip,Hub,1000; Gone,Hub,50; Turned,Hub,80",
-      "Up,Hub,201; Down,Hub,199; Flat,Hub,1004; Dip,Hub,996; Fresh,Hub,7; Hub,Turned,90",
-    )
-    compared = run_command("p q2 --compare q1 --fold-below 0 --table")
+  inputs = Inputs.of_rows(
+    partners: "Hub,Airlines; Up,Shops; Down,Shops; Flat,Shops; Dip,Shops; "
+      + "Gone,Shops; Idle,Shops; Fresh,Shops; Turned,Shops",
+    flows: "Up,Hub,201; Down,Hub,199; Flat,Hub,1004; Dip,Hub,996; Fresh,Hub,7; Hub,Turned,90",
+    earlier: "Up,Hub,200; Down,Hub,200; Flat,Hub,1000; Dip,Hub,1000; Gone,Hub,50; Turned,Hub,80",
+  )
+  with_inputs(inputs, () => {
+    compared = run_command("partners flows --compare earlier --fold-below 0 --table")
     expect compared.exit_code == 0
     expect compared.stdout == """
       partner,category,arc,out_before,in_before,out,in,change
@@ -575,13 +562,13 @@ test "the table has each partner's change, as a whole percentage" with scenarios
 }
 
 test "each period may have the most points that are allowed" with scenarios {
-  with_tool(() => {
-    write_periods(
-      "A,Airlines; B,Hotels; C,Shops",
-      "A,B,1; C,C,999999999999999999",
-      "A,B,1000000000000000000",
-    )
-    compared = run_command("p q2 --compare q1 --table -o wheels.svg")
+  inputs = Inputs.of_rows(
+    partners: "A,Airlines; B,Hotels; C,Shops",
+    flows: "A,B,1000000000000000000",
+    earlier: "A,B,1; C,C,999999999999999999",
+  )
+  with_inputs(inputs, () => {
+    compared = run_command("partners flows --compare earlier --table -o wheels.svg")
     expect compared.exit_code == 0
     expect compared.stdout == """
       partner,category,arc,out_before,in_before,out,in,change
@@ -591,11 +578,11 @@ test "each period may have the most points that are allowed" with scenarios {
 
       """
     expect compared.stderr == """
-      q1
+      earlier
       Points:   1,000,000,000,000,000,000 in 2 ribbons
       Partners: 3 on 3 arcs
       Score:    0 as supplied, 0 as drawn
-      q2
+      flows
       Points:   1,000,000,000,000,000,000 in 1 ribbon
       Partners: 3 on 3 arcs
       Score:    0 as supplied, 0 as drawn
@@ -607,32 +594,19 @@ test "each period may have the most points that are allowed" with scenarios {
 // Each period has half of the flows, so neither alone says where every partner belongs.
 test "untangles nearly all of 20 shuffled comparisons that needn't have a crossing" with scenarios {
   set_time_limit(120s)
-  with_tool(() => {
-    var rng = random.new(1), missed = 0
-    for _ in 0..20 {
-      write_shuffled_wheel(edit rng)
-      flows = read_file("f") else panic("the flows were written")
-      rows = flows.lines()[1..]
-      write_file("q1", "from,to,points\n{rows[..rows.size / 2].join("\n")}")
-      write_file("q2", "from,to,points\n{rows[rows.size / 2..].join("\n")}")
-      summary = run_command("p q2 --compare q1 --fold-below 0").stderr
+  var rng = random.new(1), missed = 0
+  for _ in 0..20 {
+    whole = shuffled_wheel(edit rng)
+    rows = whole.flows.lines()[1..]
+    earlier = flows_csv(rows[..rows.size / 2].join("; "))
+    flows = flows_csv(rows[rows.size / 2..].join("; "))
+    with_inputs(Inputs { ..whole, earlier, flows }, () => {
+      summary = run_command("partners flows --compare earlier --fold-below 0").stderr
       if summary.count(" 0 as drawn") < 2 { missed += 1 }
-    }
+    })
+  }
 
-    expect missed <= 2
-  })
-}
-
-fn write_review() {
-  write_periods(
-    "Sky Air,Airlines; Jet Two,Airlines; Little Inn,Hotels; Grand Hotel,Hotels; Dune Lodge,Hotels; "
-      + "Pine Motel,Hotels; Corner Shop,Shops; Book Nook,Shops; Mega Mart,Shops",
-    "Sky Air,Grand Hotel,500; Jet Two,Mega Mart,200; Dune Lodge,Jet Two,90; Little Inn,Sky Air,5; "
-      + "Book Nook,Mega Mart,5",
-    "Sky Air,Grand Hotel,400; Jet Two,Mega Mart,300; Mega Mart,Sky Air,260; Little Inn,Sky Air,10; "
-      + "Dune Lodge,Grand Hotel,8; Grand Hotel,Pine Motel,6; Pine Motel,Dune Lodge,4; "
-      + "Book Nook,Mega Mart,12",
-  )
+  expect missed <= 2
 }
 
 // The names in one group of the saved picture's arcs, clockwise from the top.
@@ -648,9 +622,8 @@ fn saved_arcs(group: Str = "arcs") -> List<Text> {
 }
 
 test "--first takes a partner out of its folded arc, and starts the wheel with it" with scenarios {
-  with_tool(() => {
-    write_review()
-    drawn = run_command("p q2 --first 'Little Inn' --table -o wheel.svg")
+  with_inputs(nine_partners, () => {
+    drawn = run_command("partners flows --first 'Little Inn' --table -o wheel.svg")
     expect drawn.exit_code == 0 and drawn.stderr.contains("9 on 7 arcs")
     expect drawn.stdout == """
       partner,category,arc,out,in
@@ -666,15 +639,14 @@ test "--first takes a partner out of its folded arc, and starts the wheel with i
 
       """
     expect saved_arcs()[0] == "Little Inn"
-    expect run_command("p q2 --first 'Little Inn' --table") == drawn
+    expect run_command("partners flows --first 'Little Inn' --table") == drawn
   })
 }
 
 test "--first finds a partner with no points, whatever its case and spacing" with scenarios {
-  with_tool(() => {
-    write_review()
+  with_inputs(nine_partners, () => {
     name = each(" corner   SHOP ", "\u{a0}Corner\t\nShop")
-    drawn = run_command("p q2 --first '{name}' --table -o wheel.svg")
+    drawn = run_command("partners flows --first '{name}' --table -o wheel.svg")
     expect drawn.exit_code == 0 and drawn.stderr.contains("9 on 7 arcs")
     expect drawn.stdout == """
       partner,category,arc,out,in
@@ -694,10 +666,9 @@ test "--first finds a partner with no points, whatever its case and spacing" wit
 }
 
 test "the arcs after the first are still untangled, unless the order is kept" with scenarios {
-  with_tool(() => {
-    write_review()
+  with_inputs(nine_partners, () => {
     (option, score) = each(("", 0), ("--keep-order", 123000))
-    drawn = run_command("p q2 --first 'Little Inn' {option} -o wheel.svg")
+    drawn = run_command("partners flows --first 'Little Inn' {option} -o wheel.svg")
     expect drawn.exit_code == 0 and drawn.stdout == ""
     expect drawn.stderr.contains("123000 as supplied, {score} as drawn")
     expect saved_arcs()[0] == "Little Inn"
@@ -705,29 +676,28 @@ test "the arcs after the first are still untangled, unless the order is kept" wi
 }
 
 test "a kept order is only turned, even to the middle of a category" with scenarios {
-  with_tool(() => {
-    write_review()
-    drawn = run_command("p q2 --first 'Grand Hotel' --keep-order -o wheel.svg")
+  with_inputs(nine_partners, () => {
+    drawn = run_command("partners flows --first 'Grand Hotel' --keep-order -o wheel.svg")
     expect saved_arcs().join(", ")
       == "Grand Hotel, Other Shops (2), Mega Mart, Sky Air, Jet Two, Other Hotels (3)"
-    expect drawn == run_command("p q2 --keep-order -o wheel.svg")
+    expect drawn == run_command("partners flows --keep-order -o wheel.svg")
   })
 }
 
 test "a partner whose best place is inside its category is first at no cost" with scenarios {
-  with_tool(() => {
-    write_file("p", "partner,category\nB,X\nA,X\nC,X\nD,Y\n")
-    write_file("f", "from,to,points\nA,B,1\nB,C,1\nC,D,1\nD,A,1\n")
-    expect run_command("p f --first B -o wheel.svg").stderr.contains(" 1 as supplied, 0 as drawn")
+  inputs = Inputs.of_rows(partners: "B,X; A,X; C,X; D,Y", flows: "A,B,1; B,C,1; C,D,1; D,A,1")
+  with_inputs(inputs, () => {
+    expect run_command("partners flows --first B -o wheel.svg").stderr
+      .contains(" 1 as supplied, 0 as drawn")
     expect saved_arcs()[0] == "B"
   })
 }
 
 test "the partner is first on both wheels, even if all the rest are folded" with scenarios {
-  with_tool(() => {
-    write_review()
-    drawn =
-      run_command("p q2 --compare q1 --fold-below 100 --first 'Little Inn' --table -o wheel.svg")
+  with_inputs(nine_partners, () => {
+    drawn = run_command(
+      "partners flows --compare earlier --fold-below 100 --first 'Little Inn' --table -o wheel.svg"
+    )
     expect drawn.exit_code == 0 and drawn.stderr.count("9 on 4 arcs") == 2
     expect drawn.stdout == """
       partner,category,arc,out_before,in_before,out,in,change
@@ -747,11 +717,10 @@ test "the partner is first on both wheels, even if all the rest are folded" with
 }
 
 test "a --first that's no listed partner is refused, with nothing printed or saved" with scenarios {
-  with_tool(() => {
-    write_review()
+  with_inputs(nine_partners, () => {
     name = each("Other Hotels (3)", "Hotels", "LittleInn", " no  BODY", "")
-    options = each("", "--table", "--compare q1 --table -o wheel.svg", "-o q2")
-    expect run_command("p q2 --first '{name}' {options}") == CommandResult {
+    options = each("", "--table", "--compare earlier --table -o wheel.svg", "-o flows")
+    expect run_command("partners flows --first '{name}' {options}") == CommandResult {
       exit_code: 2,
       stderr: "chordwheel: --first: \"{name}\" isn't in the list of partners\n",
     }
@@ -761,28 +730,27 @@ test "a --first that's no listed partner is refused, with nothing printed or sav
 }
 
 test "--first finds a partner that's named like a category or a folded arc" with scenarios {
-  with_tool(() => {
-    name = each("Hotels", "Other Hotels (2)")
-    write_file("p", partners_csv.replace("Inn", name))
-    write_file("f", flows_csv.replace("Inn", name))
-    arcs = run_command("p f --first '{name}'").stdout.cut_text("<g id=\"arcs\"").1
+  name = each("Hotels", "Other Hotels (2)")
+  with_inputs(five_partners.renamed("Inn", name), () => {
+    arcs = run_command("partners flows --first '{name}'").stdout.cut_text("<g id=\"arcs\"").1
       else panic("the picture has arcs")
     expect arcs.lines()[1].contains("<title>{name}: 0 out, 600 in</title>")
   })
 }
 
 test "a mistake in any input file is reported ahead of an unlisted --first" with scenarios {
-  with_tool(() => {
-    write_review()
-    input = each("p", "q1", "q2")
-    write_file(input, "from,to,points\nSky Air,Grand Hotel,lots\n")
-    refused = run_command("p q2 --compare q1 --first Nobody")
+  bad = flows_csv("Sky Air,Grand Hotel,lots")
+  (input, inputs) = each(
+    ("partners", Inputs { ..nine_partners, partners: bad }),
+    ("flows", Inputs { ..nine_partners, flows: bad }),
+    ("earlier", Inputs { ..nine_partners, earlier: bad }),
+  )
+  with_inputs(inputs, () => {
+    refused = run_command("partners flows --compare earlier --first Nobody")
     expect refused.exit_code == 1 and refused.stdout == ""
     expect refused.stderr.starts_with("chordwheel: {input}: ")
   })
 }
-
-const a_and_b = "partner,category\nA,Airlines\nB,Hotels\n"
 
 // The run prints just this message, and saves nothing.
 fn expect_refusal(arguments: Str, exit_code: u8, message: Str) {
@@ -792,43 +760,44 @@ fn expect_refusal(arguments: Str, exit_code: u8, message: Str) {
 }
 
 test "ditto marks that would swallow a flow are refused" with scenarios {
-  with_tool(() => {
-    write_file("p", a_and_b)
-    write_file("f", "from,to,points,note\nA,B,5,promo\nB,A,7,\"\nA,A,9,\"\n")
-    expect_refusal("p f", 1, "f: line 3: a lone quote mark looks like a ditto mark")
+  flows = "from,to,points,note\nA,B,5,promo\nB,A,7,\"\nA,A,9,\"\n"
+  with_inputs(Inputs { ..two_partners, flows }, () => {
+    expect_refusal("partners flows", 1, "flows: line 3: a lone quote mark looks like a ditto mark")
   })
 }
 
 test "ditto marks in the earlier period's first column are refused" with scenarios {
-  with_tool(() => {
-    write_file("p", a_and_b)
-    write_file("f", "from,to,points\nA,B,5\n")
-    write_file(
-      "q1",
-      "month;from;to;points\r\n\"Jan\r\nFeb\";A;B;5\r\n\" ;B;A;7\r\nMar;B;B;1\r\n\";A;A;9\r\n",
+  earlier = "month;from;to;points\r\n\"Jan\r\nFeb\";A;B;5\r\n\" ;B;A;7\r\nMar;B;B;1\r\n\";A;A;9\r\n"
+  with_inputs(Inputs { ..two_partners, earlier }, () => {
+    expect_refusal(
+      "partners flows --compare earlier",
+      1,
+      "earlier: line 4: a lone quote mark looks like a ditto mark",
     )
-    expect_refusal("p f --compare q1", 1, "q1: line 4: a lone quote mark looks like a ditto mark")
   })
 }
 
 test "ditto marks that would swallow a partner are refused" with scenarios {
-  with_tool(() => {
-    write_file("p", "partner,category\nA,Hotels\nB,\"\nC,\"\n")
-    write_file("f", "from,to,points\nA,B,5\n")
-    expect_refusal("p f", 1, "p: line 3: a lone quote mark looks like a ditto mark")
+  inputs = Inputs.of_rows(partners: "A,Hotels; B,\"; C,\"", flows: "A,B,5")
+  with_inputs(inputs, () => {
+    expect_refusal(
+      "partners flows",
+      1,
+      "partners: line 3: a lone quote mark looks like a ditto mark",
+    )
   })
 }
 
 test "other quoted cells are read, including notes of several lines" with scenarios {
-  with_tool(() => {
-    write_file("p", "partner,category\nSky Air,Airlines\nPartner,Hotels\n")
-    write_file(
-      "f",
-      "from,to,points,note\nSky Air,Partner,1,\"spring promo,\nand May, too\"\n"
-        + "Partner,Sky Air,20,\"\"\"\"\n\"\nSky Air\n\",Partner,300,\"\"\"\"\n"
-        + "Sky Air,Partner,4000,\", and so on\"\nPartner,Partner,50000,\"\"\n",
-    )
-    printed = run_command("p f --table --table")
+  inputs = Inputs {
+    partners: "partner,category\nSky Air,Airlines\nPartner,Hotels\n",
+    flows: "from,to,points,note\nSky Air,Partner,1,\"spring promo,\nand May, too\"\n"
+      + "Partner,Sky Air,20,\"\"\"\"\n\"\nSky Air\n\",Partner,300,\"\"\"\"\n"
+      + "Sky Air,Partner,4000,\", and so on\"\nPartner,Partner,50000,\"\"\n",
+  }
+
+  with_inputs(inputs, () => {
+    printed = run_command("partners flows --table --table")
     expect printed.exit_code == 0 and printed.stderr.starts_with("Points:   54,321 in 3 ribbons\n")
     expect printed.stdout == """
       partner,category,arc,out,in
@@ -840,21 +809,19 @@ test "other quoted cells are read, including notes of several lines" with scenar
 }
 
 test "a line break in a name is drawn as a space, and stays in the table" with scenarios {
-  with_tool(() => {
-    (el, al, hotel, malon, dan) = ("אל", "על", "ישרוטל", "מלון", "דן")
-    write_file("f", "from,to,points\n{el} {al},{hotel},1200\nSky Air,{malon} {dan},300\n")
-    write_file(
-      "p",
-      "partner,category\n{el} {al},Airlines\nSky Air,Airlines\n"
-        + "{hotel},Hotels and inns\n{malon} {dan},Hotels and inns\n",
-    )
-    with_spaces = run_command("p f").stdout
-    write_file(
-      "p",
-      "partner,category\n\"{el}\n{al}\",Airlines\nSky\u{b}Air,Airlines\n"
-        + "{hotel},Hotels\u{85}and\u{c}inns\n{malon}\u{2029}{dan},Hotels and inns\n",
-    )
-    drawn = run_command("p f --table -o wheel.svg")
+  (el, al, hotel, malon, dan) = ("אל", "על", "ישרוטל", "מלון", "דן")
+  flows = "{el} {al},{hotel},1200; Sky Air,{malon} {dan},300"
+  spaced = "{el} {al},Airlines; Sky Air,Airlines; "
+    + "{hotel},Hotels and inns; {malon} {dan},Hotels and inns"
+  broken = "\"{el}\n{al}\",Airlines; Sky\u{b}Air,Airlines; "
+    + "{hotel},Hotels\u{85}and\u{c}inns; {malon}\u{2029}{dan},Hotels and inns"
+  var with_spaces = ""
+  with_inputs(Inputs.of_rows(spaced, flows), () => {
+    with_spaces = run_command("partners flows").stdout
+  })
+
+  with_inputs(Inputs.of_rows(broken, flows), () => {
+    drawn = run_command("partners flows --table -o wheel.svg")
     expect drawn.exit_code == 0
     expect drawn.stderr.starts_with("Points:   1,500 in 2 ribbons\nPartners: 4 on 4 arcs\n")
     expect drawn.stdout == """
@@ -883,81 +850,86 @@ const line_breaks: List<Text> = [
 // Two partners share a folded arc. A text can be long enough to set the width of the page.
 fn draw_with_texts(texts: [Text], is_compared: Bool) -> Text {
   [partner, minor, category, title, earlier, later] = texts else panic("there are six texts")
-  write_file(
-    "p",
-    "partner,category\n\"{partner}\",X\n\"{minor}\",\"{category}\"\nHut,\"{category}\"\n",
+  inputs = Inputs.of_rows(
+    partners: "\"{partner}\",X; \"{minor}\",\"{category}\"; Hut,\"{category}\"",
+    flows: "\"{partner}\",\"{partner}\",1200; \"{partner}\",Hut,1",
   )
-  for file in [earlier, later] {
-    write_file(file, "from,to,points\n\"{partner}\",\"{partner}\",1200\n\"{partner}\",Hut,1\n")
-  }
+  var svg = ""
+  with_inputs(inputs, () => {
+    // A heading is the name of its file, so these two can't have the usual names.
+    for file in [earlier, later] { write_file(file, inputs.flows) }
+    compare = if is_compared { "--compare '{earlier}'" } else { "" }
+    drawn = run_command("partners '{later}' --title '{title}' {compare}")
+    expect drawn.exit_code == 0
+    svg = drawn.stdout
+  })
 
-  compare = if is_compared { "--compare '{earlier}'" } else { "" }
-  drawn = run_command("p '{later}' --title '{title}' {compare}")
-  expect drawn.exit_code == 0
-  drawn.stdout
+  svg
 }
 
 test "a picture is the same with a space for each line break, in any text" (seed: u32)
     with scenarios {
-  with_tool(() => {
-    var rng = random.new(seed), broken = List<Text>(), spaced = List<Text>()
-    words = ["Sky", "Café", "אל", "طيران", "全日本", "\u{2069}", " ", ""]
-    for at in 0..6 {
-      var text = "{at}", plain = "{at}"
-      for _ in 0..[1, 3, 19][rng.below(3)] {  // More could be too long for a file's name.
-        line_break = line_breaks[rng.below(line_breaks.size)]
-        if text.ends_with("\r") and line_break == "\n" { continue }  // That would be one break.
-        word = words[rng.below(words.size)]
-        text.add(line_break + word)
-        plain.add(" " + word)
-      }
-
-      broken.push(text + ".")
-      spaced.push(plain + ".")
+  var rng = random.new(seed), broken = List<Text>(), spaced = List<Text>()
+  words = ["Sky", "Café", "אל", "طيران", "全日本", "\u{2069}", " ", ""]
+  for at in 0..6 {
+    var text = "{at}", plain = "{at}"
+    for _ in 0..[1, 3, 19][rng.below(3)] {  // More could be too long for a file's name.
+      line_break = line_breaks[rng.below(line_breaks.size)]
+      if text.ends_with("\r") and line_break == "\n" { continue }  // That would be one break.
+      word = words[rng.below(words.size)]
+      text.add(line_break + word)
+      plain.add(" " + word)
     }
 
-    is_compared = each(false, true)
-    svg = draw_with_texts(broken, is_compared)
-    expect svg == draw_with_texts(spaced, is_compared)
-    expect svg.count("\nHut</title>") == if is_compared { 2 } else { 1 }
-  })
+    broken.push(text + ".")
+    spaced.push(plain + ".")
+  }
+
+  is_compared = each(false, true)
+  svg = draw_with_texts(broken, is_compared)
+  expect svg == draw_with_texts(spaced, is_compared)
+  expect svg.count("\nHut</title>") == if is_compared { 2 } else { 1 }
 }
 
 test "a second header in the list of partners is refused" with scenarios {
-  with_tool(() => {
-    write_file("p", "\u{feff}{a_and_b}\u{feff}Partner, Category\nC,Shops\n")
-    write_file("f", "from,to,points\nA,B,5\n")
-    expect_refusal("p f", 1, "p: line 4: the header is repeated")
+  partners = "\u{feff}{two_partners.partners}\u{feff}Partner, Category\nC,Shops\n"
+  with_inputs(Inputs { ..two_partners, partners }, () => {
+    expect_refusal("partners flows", 1, "partners: line 4: the header is repeated")
   })
 }
 
 test "a second --compare is refused" with scenarios {
-  with_tool(() => {
-    write_periods("A,Airlines; B,Hotels", "A,B,5", "A,B,6")
-    write_file("q3", "from,to,points\nA,B,7\n")
-    expect_refusal("p q3 --compare q1 --compare q2", 2, "--compare was given twice (see --help)")
+  with_inputs(nine_partners, () => {
+    expect_refusal(
+      "partners flows --compare earlier --compare flows",
+      2,
+      "--compare was given twice (see --help)",
+    )
   })
 }
 
 test "an option with a value is refused if it's repeated, ahead of any file" with scenarios {
-  with_tool(() => {
-    write_file("bad", "from,to,points\nSky,Inn,lots\n")
+  (files, inputs) = each(
+    ("partners flows", five_partners),
+    ("partners flows", Inputs { ..five_partners, flows: flows_csv("Sky,Inn,lots") }),
+    ("missing flows", five_partners),
+  )
+  with_inputs(inputs, () => {
     (options, name) = each(
-      ("--compare f --compare=f", "--compare"),
+      ("--compare flows --compare=flows", "--compare"),
       ("--first Nobody --first Sky", "--first"),
       ("--title Q --keep-order --title Q", "--title"),
       ("--fold-below 1 --fold-below 1", "--fold-below"),
       ("-o wheel.svg --out=wheel.svg", "--out"),
     )
-    files = each("p f", "p bad", "missing f")
     expect_refusal("{files} {options}", 2, "{name} was given twice (see --help)")
   })
 }
 
 test "--table and --keep-order may be repeated" with scenarios {
-  with_tool(() => {
+  with_inputs(five_partners, () => {
     flag = each("--table", "--keep-order")
-    repeated = run_command("p f {flag} {flag}")
-    expect repeated.exit_code == 0 and repeated == run_command("p f {flag}")
+    repeated = run_command("partners flows {flag} {flag}")
+    expect repeated.exit_code == 0 and repeated == run_command("partners flows {flag}")
   })
 }
