@@ -56,6 +56,22 @@ fn with_inputs(inputs: Inputs, scene: fn()) {
   })
 }
 
+fn read_files() -> List<Text?> {
+  ["partners", "flows", "earlier", "wheel.svg"].map(name => read_file(name))
+}
+
+// The run prints just this message, and neither saves nor changes a file. That stays so if it's
+// also asked for the table, and for a saved picture.
+fn expect_refusal(arguments: Str, exit_code: u8, message: Str) {
+  before = read_files()
+  out = if arguments.contains(" -o ") { "" } else { "-o wheel.svg" }
+  for options in ["", "--table", "--table {out}"] {
+    expect run_command("{arguments} {options}")
+      == CommandResult { exit_code, stderr: "chordwheel: {message}\n" }
+    expect read_files() == before
+  }
+}
+
 test "prints a summary" with scenarios {
   with_inputs(five_partners, () => {
     expect run_command("partners flows").stderr == """
@@ -188,16 +204,22 @@ test "a partner may have the name of a folded arc" with scenarios {
 test "--fold-below takes a percentage" with scenarios {
   with_inputs(five_partners, () => {
     expect run_command("partners flows --fold-below 0.25").stderr.contains("5 on 5 arcs")
-    expect run_command("partners flows --fold-below {each("-1", "100.01", "lots")}").exit_code == 2
+    (percent, problem) = each(
+      ("-1", "must be 0 to 100"),
+      ("100.01", "must be 0 to 100"),
+      ("lots", "has to be a number with at most 2 decimal places"),
+    )
+    expect_refusal(
+      "partners flows --fold-below {percent}",
+      2,
+      "--fold-below {problem} (see --help)",
+    )
   })
 }
 
 test "a mistake in the data names its file and line" with scenarios {
   with_inputs(Inputs { ..five_partners, flows: flows_csv("Sky,Bus,1") }, () => {
-    expect run_command("partners flows") == CommandResult {
-      exit_code: 1,
-      stderr: "chordwheel: flows: line 2: \"Bus\" isn't in the list of partners\n",
-    }
+    expect_refusal("partners flows", 1, "flows: line 2: \"Bus\" isn't in the list of partners")
   })
 }
 
@@ -234,10 +256,7 @@ test "a partner that's listed again with other spacing is refused" with scenario
     flows: "Sky Air,Inn,5",
   )
   with_inputs(inputs, () => {
-    expect run_command("partners flows") == CommandResult {
-      exit_code: 1,
-      stderr: "chordwheel: partners: line 4: \"sky  air\" is listed twice\n",
-    }
+    expect_refusal("partners flows", 1, "partners: line 4: \"sky  air\" is listed twice")
   })
 }
 
@@ -245,18 +264,14 @@ test "a name without its space is another name" with scenarios {
   inputs =
     Inputs.of_rows(partners: "Sky Air,Airlines; Inn,Hotels", flows: "Inn,Sky Air,5; Inn,SkyAir,5")
   with_inputs(inputs, () => {
-    expect run_command("partners flows") == CommandResult {
-      exit_code: 1,
-      stderr: "chordwheel: flows: line 3: \"SkyAir\" isn't in the list of partners\n",
-    }
+    expect_refusal("partners flows", 1, "flows: line 3: \"SkyAir\" isn't in the list of partners")
   })
 }
 
 test "a missing file or operand exits with 2" with scenarios {
   with_inputs(five_partners, () => {
-    expect run_command("x flows")
-      == CommandResult { exit_code: 2, stderr: "chordwheel: x: no such file or folder\n" }
-    expect run_command("partners").exit_code == 2
+    expect_refusal("x flows", 2, "x: no such file or folder")
+    expect_refusal("partners", 2, "too few arguments for PARTNERS FLOWS: expected 2 (see --help)")
   })
 }
 
@@ -281,10 +296,12 @@ test "--out saves the same picture, but never over an input" with scenarios {
   with_inputs(five_partners, () => {
     expect run_command("partners flows -o wheel.svg").stdout == ""
     expect read_file("wheel.svg") == run_command("partners flows").stdout
-    expect run_command("partners flows -o flows")
-      == CommandResult { exit_code: 2, stderr: "chordwheel: --out would overwrite flows\n" }
-    expect read_file("flows") == five_partners.flows
-    expect run_command("partners flows -o nowhere/wheel.svg").exit_code == 3
+    expect_refusal("partners flows -o flows", 2, "--out would overwrite flows")
+    expect_refusal(
+      "partners flows -o nowhere/wheel.svg",
+      3,
+      "nowhere/wheel.svg: no such file or folder",
+    )
   })
 }
 
@@ -292,9 +309,7 @@ test "an input that --out names is left as it was, for the next run" with scenar
   inputs = Inputs.of_rows(partners: "Sky Air,Airlines; Inn,Hotels", flows: "Sky Air,Inn,1200")
   with_inputs(inputs, () => {
     input = each("partners", "flows")
-    expect run_command("partners flows -o {each("", "./")}{input}")
-      == CommandResult { exit_code: 2, stderr: "chordwheel: --out would overwrite {input}\n" }
-    expect read_file("partners") == inputs.partners and read_file("flows") == inputs.flows
+    expect_refusal("partners flows -o {each("", "./")}{input}", 2, "--out would overwrite {input}")
 
     saved = run_command("partners flows -o wheel.svg")
     expect saved.exit_code == 0 and saved.stdout == ""
@@ -370,14 +385,13 @@ test "with --out, the table is printed only once the picture is saved" with scen
     expect run_command("partners flows --table -o wheel.svg")
       == run_command("partners flows --table")
     expect read_file("wheel.svg") == run_command("partners flows").stdout
-    for (arguments, exit_code) in [
-      ("partners partners", 1),
-      ("partners flows -o flows", 2),
-      ("partners flows -o nowhere/wheel.svg", 3),
-    ] {
-      refused = run_command("{arguments} --table")
-      expect refused.exit_code == exit_code and refused.stdout == ""
-    }
+    expect_refusal("partners partners", 1, `partners: the header has no "from" column`)
+    expect_refusal("partners flows -o flows", 2, "--out would overwrite flows")
+    expect_refusal(
+      "partners flows -o nowhere/wheel.svg",
+      3,
+      "nowhere/wheel.svg: no such file or folder",
+    )
   })
 }
 
@@ -415,23 +429,19 @@ test "a mistake in the earlier period names its file" with scenarios {
     earlier: "Inn,Sky Air,5; Old Inn,Sky Air,5",
   )
   with_inputs(inputs, () => {
-    expect run_command("partners flows --compare earlier --table") == CommandResult {
-      exit_code: 1,
-      stderr: "chordwheel: earlier: line 3: \"Old Inn\" isn't in the list of partners\n",
-    }
-
-    expect run_command("partners earlier --compare flows")
-      == run_command("partners flows --compare earlier")
+    message = `earlier: line 3: "Old Inn" isn't in the list of partners`
+    expect_refusal("partners flows --compare earlier", 1, message)
+    expect_refusal("partners earlier --compare flows", 1, message)
   })
 
   with_inputs(Inputs { ..inputs, earlier: flows_csv("Inn,Inn,0") }, () => {
-    expect run_command("partners flows --compare earlier") == CommandResult {
-      exit_code: 1,
-      stderr: "chordwheel: earlier: no points move between partners\n",
-    }
+    expect_refusal(
+      "partners flows --compare earlier",
+      1,
+      "earlier: no points move between partners",
+    )
 
-    expect run_command("partners flows --compare x")
-      == CommandResult { exit_code: 2, stderr: "chordwheel: x: no such file or folder\n" }
+    expect_refusal("partners flows --compare x", 2, "x: no such file or folder")
   })
 }
 
@@ -443,10 +453,11 @@ test "--out overwrites none of a comparison's inputs" with scenarios {
   )
   with_inputs(inputs, () => {
     input = each("partners", "earlier", "flows")
-    before = read_file(input)
-    expect run_command("partners flows --compare earlier --table -o {input}")
-      == CommandResult { exit_code: 2, stderr: "chordwheel: --out would overwrite {input}\n" }
-    expect read_file(input) == before
+    expect_refusal(
+      "partners flows --compare earlier -o {input}",
+      2,
+      "--out would overwrite {input}",
+    )
   })
 }
 
@@ -719,13 +730,12 @@ test "the partner is first on both wheels, even if all the rest are folded" with
 test "a --first that's no listed partner is refused, with nothing printed or saved" with scenarios {
   with_inputs(nine_partners, () => {
     name = each("Other Hotels (3)", "Hotels", "LittleInn", " no  BODY", "")
-    options = each("", "--table", "--compare earlier --table -o wheel.svg", "-o flows")
-    expect run_command("partners flows --first '{name}' {options}") == CommandResult {
-      exit_code: 2,
-      stderr: "chordwheel: --first: \"{name}\" isn't in the list of partners\n",
-    }
-
-    expect read_file("wheel.svg") is none
+    options = each("", "--compare earlier", "-o flows")
+    expect_refusal(
+      "partners flows --first '{name}' {options}",
+      2,
+      "--first: \"{name}\" isn't in the list of partners",
+    )
   })
 }
 
@@ -740,23 +750,15 @@ test "--first finds a partner that's named like a category or a folded arc" with
 
 test "a mistake in any input file is reported ahead of an unlisted --first" with scenarios {
   bad = flows_csv("Sky Air,Grand Hotel,lots")
-  (input, inputs) = each(
-    ("partners", Inputs { ..nine_partners, partners: bad }),
-    ("flows", Inputs { ..nine_partners, flows: bad }),
-    ("earlier", Inputs { ..nine_partners, earlier: bad }),
+  not_digits = `line 2: points must be digits only, not "lots"`
+  (inputs, message) = each(
+    (Inputs { ..nine_partners, partners: bad }, "partners: the header has no \"partner\" column"),
+    (Inputs { ..nine_partners, flows: bad }, "flows: {not_digits}"),
+    (Inputs { ..nine_partners, earlier: bad }, "earlier: {not_digits}"),
   )
   with_inputs(inputs, () => {
-    refused = run_command("partners flows --compare earlier --first Nobody")
-    expect refused.exit_code == 1 and refused.stdout == ""
-    expect refused.stderr.starts_with("chordwheel: {input}: ")
+    expect_refusal("partners flows --compare earlier --first Nobody", 1, message)
   })
-}
-
-// The run prints just this message, and saves nothing.
-fn expect_refusal(arguments: Str, exit_code: u8, message: Str) {
-  expect run_command("{arguments} {each("", "--table", "--table -o wheel.svg")}")
-    == CommandResult { exit_code, stderr: "chordwheel: {message}\n" }
-  expect read_file("wheel.svg") is none
 }
 
 test "ditto marks that would swallow a flow are refused" with scenarios {
@@ -921,6 +923,7 @@ test "an option with a value is refused if it's repeated, ahead of any file" wit
       ("--title Q --keep-order --title Q", "--title"),
       ("--fold-below 1 --fold-below 1", "--fold-below"),
       ("-o wheel.svg --out=wheel.svg", "--out"),
+      ("-o wheel.svg --out=wheel.svg -o wheel.svg", "--out"),
     )
     expect_refusal("{files} {options}", 2, "{name} was given twice (see --help)")
   })
