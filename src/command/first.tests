@@ -86,6 +86,19 @@ test "a kept order is only turned, even to the middle of a category" with scenar
   })
 }
 
+test "a kept order keeps its score when a category is turned across the top" with scenarios {
+  inputs = Inputs.of_rows(
+    partners: "A,Airlines; B,Airlines; C,Airlines; D,Hotels",
+    flows: "A,B,10; B,C,20; C,D,30; D,A,40; A,C,2; B,D,3",
+  )
+  with_inputs(inputs, () => {
+    drawn = run_command("partners flows --keep-order --first B -o wheel.svg")
+    expect drawn.exit_code == 0 and drawn.stdout == ""
+    expect drawn.stderr.ends_with("Score:    6 as supplied, 6 as drawn\n")
+    expect saved_arcs() == ["B", "C", "D", "A"]
+  })
+}
+
 test "a partner whose best place is inside its category is first at no cost" with scenarios {
   inputs = Inputs.of_rows(partners: "B,X; A,X; C,X; D,Y", flows: "A,B,1; B,C,1; C,D,1; D,A,1")
   with_inputs(inputs, () => {

@@ -33,6 +33,18 @@ test "a mixed list is scored as gathered, and its fall is a share of that" with 
   })
 }
 
+test "a list that ends in its first category keeps its score with --keep-order" with scenarios {
+  inputs = Inputs.of_rows(
+    partners: "A,Airlines; B,Hotels; C,Hotels; D,Airlines",
+    flows: "A,B,10; C,D,20; A,C,3; B,D,7",
+  )
+  with_inputs(inputs, () => {
+    drawn = run_command("partners flows --keep-order -o wheel.svg")
+    expect drawn.exit_code == 0 and drawn.stdout == ""
+    expect drawn.stderr.ends_with("Score:    21 as supplied, 21 as drawn\n")
+  })
+}
+
 test "a list that ends in its first category isn't tangled by drawing it" with scenarios {
   // Each partner only sends to the next, so nothing crosses as they're listed.
   var partners = "partner,category\n", flows = "from,to,points\n"

@@ -48,3 +48,23 @@ test "other quoted cells are read, including notes of several lines" with scenar
       """
   })
 }
+
+test "each file may have its own separator, blank rows and spelling" with scenarios {
+  inputs = Inputs {
+    partners: "||\n CATEGORY |Notes, if any|Partner\nShops|a, b|Café Nero\n\nAirlines||Sky, Ltd\n",
+    flows: "Points\tTo\tFrom\r\n 007 \tCAFE\u{301} NERO\tsky, ltd\r\n\t\t\r\n"
+      + "30\tSky, Ltd\tcafé nero\r\n",
+  }
+
+  with_inputs(inputs, () => {
+    printed = run_command("partners flows --table")
+    expect printed.exit_code == 0
+    expect printed.stderr.starts_with("Points:   37 in 2 ribbons\nPartners: 2 on 2 arcs\n")
+    expect printed.stdout == """
+      partner,category,arc,out,in
+      Café Nero,Shops,Café Nero,30,7
+      "Sky, Ltd",Airlines,"Sky, Ltd",7,30
+
+      """
+  })
+}

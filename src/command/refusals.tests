@@ -33,6 +33,17 @@ test "a mistake in the earlier period names its file" with scenarios {
   })
 }
 
+test "if both periods have mistakes, the later one's is reported" with scenarios {
+  flows = flows_csv("A,B,1000000000000000000; A,A,0; B,A,1")
+  with_inputs(Inputs { ..two_partners, flows, earlier: flows_csv("A,Nobody,5") }, () => {
+    expect_refusal(
+      "partners flows --compare earlier",
+      1,
+      "flows: line 4: the points add up to more than 10^18",
+    )
+  })
+}
+
 test "a partner that's listed again with other spacing is refused" with scenarios {
   inputs = Inputs.of_rows(
     partners: "Sky Air,Airlines; Inn,Hotels; sky  air,Airlines",
@@ -55,6 +66,19 @@ test "ditto marks that would swallow a flow are refused" with scenarios {
   flows = "from,to,points,note\nA,B,5,promo\nB,A,7,\"\nA,A,9,\"\n"
   with_inputs(Inputs { ..two_partners, flows }, () => {
     expect_refusal("partners flows", 1, "flows: line 3: a lone quote mark looks like a ditto mark")
+  })
+}
+
+test "a ditto mark that a later note's quote would close is refused" with scenarios {
+  flows = "from,to,points,note\nA,B,5,spring\nA,B,6,\"\nB,A,7,\"promo\"\n"
+  with_inputs(Inputs { ..two_partners, flows }, () => {
+    expect_refusal("partners flows", 1, "flows: line 3: a lone quote mark looks like a ditto mark")
+  })
+}
+
+test "ditto marks that would swallow the header's columns are refused" with scenarios {
+  with_inputs(Inputs { ..two_partners, flows: "from;\";to;points\nA;\";B;1\n" }, () => {
+    expect_refusal("partners flows", 1, "flows: line 1: a lone quote mark looks like a ditto mark")
   })
 }
 
@@ -84,6 +108,16 @@ test "a second header in the list of partners is refused" with scenarios {
   partners = "\u{feff}{two_partners.partners}\u{feff}Partner, Category\nC,Shops\n"
   with_inputs(Inputs { ..two_partners, partners }, () => {
     expect_refusal("partners flows", 1, "partners: line 4: the header is repeated")
+  })
+}
+
+test "a second header with more columns is refused, at its own line" with scenarios {
+  inputs = Inputs.of_rows(
+    partners: "\"Sky\nAir\",Airlines; Inn,Hotels; ; note,partner,category; new,Kiosk,Shops",
+    flows: "Sky Air,Inn,5",
+  )
+  with_inputs(inputs, () => {
+    expect_refusal("partners flows", 1, "partners: line 6: the header is repeated")
   })
 }
 

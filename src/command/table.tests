@@ -43,6 +43,27 @@ test "the table adds nothing to a name, and quotes a folded arc's whole" with sc
   })
 }
 
+test "a partner right at the limit isn't folded, nor a category's only minor one" with scenarios {
+  inputs = Inputs.of_rows(
+    partners: "Sky,Airlines; Inn,Hotels; Pod,Hotels; Hut,Hotels; Kiosk,Shops",
+    flows: "Sky,Sky,988; Sky,Inn,5; Pod,Sky,4; Hut,Hut,2; Sky,Kiosk,1",
+  )
+  with_inputs(inputs, () => {
+    printed = run_command("partners flows --fold-below 0.25 --table")
+    expect printed.exit_code == 0
+    expect printed.stderr.starts_with("Points:   1,000 in 5 ribbons\nPartners: 5 on 4 arcs\n")
+    expect printed.stdout == """
+      partner,category,arc,out,in
+      Sky,Airlines,Sky,994,992
+      Inn,Hotels,Inn,0,5
+      Pod,Hotels,Other Hotels (2),4,0
+      Hut,Hotels,Other Hotels (2),2,2
+      Kiosk,Shops,Kiosk,0,1
+
+      """
+  })
+}
+
 test "only a partner that's minor in both periods is folded" with scenarios {
   inputs = Inputs.of_rows(
     partners: "Sky Air,Airlines; Hop,Airlines; Inn,Hotels; Pod,Hotels; Lodge,Hotels; Tent,Hotels",
