@@ -1,6 +1,6 @@
-import ./folding { Arc, Percent }
+import ./folding { Percent }
 import ./ledger { Flow }
-import ./samples { Comparison }
+import ./samples { Comparison, wheel_of }
 
 fn layout_of(wheel: Wheel, order: [Size]) -> Layout {
   measure(wheel, order, wheel.periods.map(ribbons => slices.divide(ribbons, order)))
@@ -64,25 +64,14 @@ test "an arc is in the middle of its room in both periods, and fills it in one" 
 }
 
 test "a thousand categories still leave most of the wheel to the points" {
-  wheel = Wheel {
-    arcs: List.filled_by(1000, category => Arc { category, partners: [] }),
-    arc_of: [],
-    periods: [[Flow { from: 0, to: 1, points: 1 }]],
-  }
-
+  wheel = wheel_of(List<Size>.filled_by(1000, at => at), [Flow { from: 0, to: 1, points: 1 }])
   order = ordering.supplied_order(wheel)
   angles = layout_of(wheel, order).periods[0]
   expect (angles.arcs.sum(span => span.end - span.start) - 0.8 * tau).abs() < 1e-9
 }
 
 test "a category that stretches across the top has no wider gap there" {
-  categories: List<Size> = [0, 0, 1]
-  wheel = Wheel {
-    arcs: categories.map(category => Arc { category, partners: [] }),
-    arc_of: [],
-    periods: [],
-  }
-
+  wheel = wheel_of([0, 0, 1], [])
   expect gaps(wheel, [0, 1, 2]) == [category_gap, arc_gap, category_gap]
   expect gaps(wheel, [1, 2, 0]) == [arc_gap, category_gap, category_gap]
 }

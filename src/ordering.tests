@@ -1,14 +1,6 @@
 import ./folding { Percent }
 import ./ledger { Flow }
-import ./samples { Comparison, PartnerIndex }
-
-fn wheel_of(categories: [Size], ribbons: [Flow]) -> Wheel {
-  Wheel {
-    arcs: categories.map(category => Arc { category, partners: [] }),
-    arc_of: [],
-    periods: [ribbons],
-  }
-}
+import ./samples { Comparison, PartnerIndex, wheel_of }
 
 test "the supplied order is kept as it is, unless it mixes categories" {
   expect supplied_order(wheel_of([0, 0, 1, 2, 2], [])) == [0, 1, 2, 3, 4]

@@ -1,4 +1,5 @@
-// Builds small ledgers from generated values.
+// Builds small ledgers from generated values, and wheels from their categories.
+import ./folding { Arc, Wheel }
 import ./ledger { Flow, Ledger, Partner }
 
 pub type CategoryIndex = Int where 0 <= it <= 3
@@ -26,4 +27,13 @@ pub fn Sample.ledger(self) -> Ledger {
 
 pub fn Comparison.ledger(self) -> Ledger {
   Ledger { ..@later.ledger(), periods: [period_of(@earlier), period_of(@later.flows)] }
+}
+
+// A wheel of one period, whose arcs have these categories and no partners.
+pub fn wheel_of(categories: [Size], ribbons: [Flow]) -> Wheel {
+  Wheel {
+    arcs: categories.map(category => Arc { category, partners: [] }),
+    arc_of: [],
+    periods: [ribbons],
+  }
 }

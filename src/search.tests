@@ -1,14 +1,5 @@
-import ./folding { Arc }
 import ./ledger { Flow, max_points }
-import ./samples { Comparison, PartnerIndex, Sample }
-
-fn wheel_of(categories: [Size], ribbons: [Flow]) -> Wheel {
-  Wheel {
-    arcs: categories.map(category => Arc { category, partners: [] }),
-    arc_of: [],
-    periods: [ribbons],
-  }
-}
+import ./samples { Comparison, PartnerIndex, Sample, wheel_of }
 
 fn stretch_count(wheel: Wheel, order: [Size]) -> Int {
   order.map(arc => wheel.arcs[arc].category).chunks_by(category => category).size
