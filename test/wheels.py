@@ -170,6 +170,13 @@ def read(name):
         return list(csv.DictReader(file))
 
 
+# What the hard wheels and the hard comparisons are both made from.
+SIX = list(zip("ABCDEF", "XXYYZZ"))  # Six partners, in three categories.
+THIN = [(a, b, 1) for a, b in "AB BA AC DA BC BE CF EF FD ED FA CC AA DD".split()]  # Their flows.
+CROWD = [(f"Tiny {i}", "Crowd") for i in range(70)]
+AS_LISTED = ["--keep-order", "--fold-below", "0"]
+
+
 def hard_wheels():
     """Yields the arguments for each wheel, after printing its name to place any failure."""
     def wheel(name, partners, flows, *options):
@@ -177,47 +184,43 @@ def hard_wheels():
         return (write("partners.csv", "partner category", partners),
                 write("flows.csv", "from to points", flows), *options)
 
-    as_listed = ["--keep-order", "--fold-below", "0"]
-    for options in [[], as_listed, ["--first", "Tiny Pod"], ["--first", "Voltique", *as_listed]]:
+    for options in [[], AS_LISTED, ["--first", "Tiny Pod"], ["--first", "Voltique", *AS_LISTED]]:
         print("the example", *options, flush=True)
         yield *EXAMPLE, *options
 
     yield wheel("one partner", [("A", "X")], [("A", "A", 5)])
 
     # Thin ribbons run beside the wide one, across it, from its own arcs and back along it.
-    six = list(zip("ABCDEF", "XXYYZZ"))
-    thin = [(a, b, 1) for a, b in "AB BA AC DA BC BE CF EF FD ED FA CC AA DD".split()]
     for points in [10, 100, 10**4, 10**17]:
         for ends in ["AD", "AB", "FA", "AA", "CC"]:
-            flows = [(*ends, points), *thin]
-            yield wheel(f"{points} points on {ends}", six, flows, *as_listed)
+            flows = [(*ends, points), *THIN]
+            yield wheel(f"{points} points on {ends}", SIX, flows, *AS_LISTED)
 
-    yield wheel("a list that ends in its first category", zip("ABCDEF", "XYYZXX"), thin, *as_listed)
+    yield wheel("a list that ends in its first category", zip("ABCDEF", "XYYZXX"), THIN, *AS_LISTED)
 
     # A crowd of tiny arcs, some with no points, at each side of the wheel in turn.
-    crowd = [(f"Tiny {i}", "Crowd") for i in range(70)]
     for share in [0, 25, 50, 75, 100]:
         before = share * 1000 + 1
         flows = [("Before", "Before", before), ("After", "After", 100_002 - before)]
         flows += [(f"Tiny {i}", f"Tiny {i * 7 % 70}", 1) for i in range(0, 70, 6)]
-        partners = [("Before", "First"), *crowd, ("After", "Last")]
-        yield wheel(f"a crowd at {share}%", partners, flows, *as_listed)
+        partners = [("Before", "First"), *CROWD, ("After", "Last")]
+        yield wheel(f"a crowd at {share}%", partners, flows, *AS_LISTED)
 
     # The named partner's category stretches across the top, by a hair or nearly all the way round.
     yield wheel("one partner", [("A", "X")], [("A", "A", 5)], "--first", "A")
-    yield wheel("one category", zip("ABCDEF", "XXXXXX"), thin, "--first", "D")
+    yield wheel("one category", zip("ABCDEF", "XXXXXX"), THIN, "--first", "D")
     for ends in ["AA", "BB", "AB", "CE"]:
-        yield wheel(f"most points on {ends}", six, [(*ends, 10**17), *thin],
-                    "--first", "B", *as_listed)
+        yield wheel(f"most points on {ends}", SIX, [(*ends, 10**17), *THIN],
+                    "--first", "B", *AS_LISTED)
     for first in ["Tiny 1", "Tiny 35", "Tiny 69"]:
-        yield wheel("a crowd across the top", [*crowd, ("Big", "Last")], [("Big", "Big", 1000)],
-                    "--first", first, *as_listed)
+        yield wheel("a crowd across the top", [*CROWD, ("Big", "Last")], [("Big", "Big", 1000)],
+                    "--first", first, *AS_LISTED)
 
     # There are enough names for the wheel to grow.
     partners = [(f"P{i}", f"C{i % 7}") for i in range(300)]
     flows = [(f"P{i}", f"P{i * 11 % 300}", 1 + i) for i in range(0, 300, 9)]
     yield wheel("300 partners", partners, flows, "--fold-below", "0")
-    yield wheel("300 partners", partners, flows, "--first", "P151", *as_listed)
+    yield wheel("300 partners", partners, flows, "--first", "P151", *AS_LISTED)
 
     # The key takes several rows, and the page has to grow.
     names = ["W" * 40, "Mmm & Www <Worldwide>", "ÅNGSTRÖM ÉCLAIR", "全日本空輸マイレージクラブ"]
@@ -225,7 +228,7 @@ def hard_wheels():
     flows = [(name, names[i * 5 % 24], 1000 + i) for i, name in enumerate(names)]
     yield wheel("long names", zip(names, names), flows)
     yield wheel("wide letters", [("A", "Ю" * 20), ("B", "Hotels")], [("A", "B", 1)])
-    yield wheel("a long title", six, thin, "--title", "Who Moved My Miles? " * 6 + "Q3")
+    yield wheel("a long title", SIX, THIN, "--title", "Who Moved My Miles? " * 6 + "Q3")
 
     for seed in range(20):
         rng = random.Random(seed)
@@ -233,7 +236,7 @@ def hard_wheels():
         partners = [(name, f"C{rng.randrange(5)}") for name in names]
         flows = [(rng.choice(names), rng.choice(names), int(10 ** rng.uniform(0, 1 + seed % 6)))
                  for _ in range(rng.randrange(1, 25))]
-        yield wheel(f"seed {seed}", partners, flows, *(as_listed if seed % 2 else []))
+        yield wheel(f"seed {seed}", partners, flows, *(AS_LISTED if seed % 2 else []))
         if seed < 10:
             yield wheel(f"seed {seed}", partners, flows, "--first", rng.choice(names),
                         *(["--keep-order"] if seed % 2 else []))
@@ -248,34 +251,30 @@ def hard_comparisons():
                 write("flows.csv", "from to points", later),
                 "--compare", write(file, "from to points", earlier), *options)
 
-    as_listed = ["--keep-order", "--fold-below", "0"]
-    for options in [[], as_listed, ["--first", "Tiny Pod"], ["--first", "Zipline Rentals"]]:
+    for options in [[], AS_LISTED, ["--first", "Tiny Pod"], ["--first", "Zipline Rentals"]]:
         print("a comparison: the example", *options, flush=True)
         yield *EXAMPLE, "--compare", EXAMPLE_EARLIER, *options
 
     yield comparison("one partner", [("A", "X")], [("A", "A", 1)], [("A", "A", 5)])
 
     # One period dwarfs the other, or they need their room on different arcs.
-    six = list(zip("ABCDEF", "XXYYZZ"))
-    thin = [(a, b, 1) for a, b in "AB BA AC DA BC BE CF EF FD ED FA CC AA DD".split()]
     for points in [100, 10**17]:
         for first, second in [("AD", "AD"), ("AD", "BE"), ("AA", "CC"), ("FA", "AB")]:
-            yield comparison(f"{points} points on {first} and then {second}", six,
-                             [(*first, points), *thin], [(*second, points // 2), *thin], *as_listed)
-        yield comparison(f"a rise to {points}", six, thin, [("A", "D", points)], *as_listed)
-        yield comparison(f"a fall from {points}", six, [("A", "D", points)], thin, *as_listed)
+            yield comparison(f"{points} points on {first} and then {second}", SIX,
+                             [(*first, points), *THIN], [(*second, points // 2), *THIN], *AS_LISTED)
+        yield comparison(f"a rise to {points}", SIX, THIN, [("A", "D", points)], *AS_LISTED)
+        yield comparison(f"a fall from {points}", SIX, [("A", "D", points)], THIN, *AS_LISTED)
 
     # Long names face each other between the wheels, with the longest changes there are.
     names = [letter * 40 for letter in "WMЮ@"]
     few, many = ([(name, name, points) for name in names] for points in [1, 10**18 // 4])
     yield comparison("long names", zip(names, names), few, many)
-    yield comparison("a long file name", six, thin, thin, file="W&M <" * 45 + ".csv")
-    yield comparison("a long title", six, thin, thin, "--title", "Who Moved My Miles? " * 20 + "Q3")
+    yield comparison("a long file name", SIX, THIN, THIN, file="W&M <" * 45 + ".csv")
+    yield comparison("a long title", SIX, THIN, THIN, "--title", "Who Moved My Miles? " * 20 + "Q3")
 
     # The names pile up above the wheel, under its heading.
-    crowd = [(f"Tiny {i}", "Crowd") for i in range(70)]
-    yield comparison("a crowd", [*crowd, ("Big", "Last")], [("Big", "Big", 1000)],
-                     [("Big", "Big", 500), ("Tiny 3", "Tiny 60", 1)], *as_listed)
+    yield comparison("a crowd", [*CROWD, ("Big", "Last")], [("Big", "Big", 1000)],
+                     [("Big", "Big", 500), ("Tiny 3", "Tiny 60", 1)], *AS_LISTED)
 
     for seed in range(20):
         rng = random.Random(seed)
@@ -283,7 +282,7 @@ def hard_comparisons():
         partners = [(name, f"C{rng.randrange(5)}") for name in names]
         periods = [[(rng.choice(names), rng.choice(names), int(10 ** rng.uniform(0, 1 + seed % 6)))
                     for _ in range(rng.randrange(1, 25))] for _ in range(2)]
-        yield comparison(f"seed {seed}", partners, *periods, *(as_listed if seed % 2 else []))
+        yield comparison(f"seed {seed}", partners, *periods, *(AS_LISTED if seed % 2 else []))
         if seed < 10:
             yield comparison(f"seed {seed}", partners, *periods, "--first", rng.choice(names),
                              *(["--keep-order"] if seed % 2 else []))
