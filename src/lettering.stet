@@ -3,12 +3,15 @@ import unicode
 
 fn is_line_break(char: Char) -> Bool { char is '\n'..='\r' | '\u{85}' | '\u{2028}' | '\u{2029}' }
 
-// Text is measured and shown with a space for each line break. A viewer would draw some breaks as
-// broken characters, and at others it would forget the marks that `isolated` adds.
+// A carriage return with its line feed is one line break, so this makes it one character.
+fn merge_crlf(text: Str) -> Text { text.replace("\r\n", "\n") }
+
+// Puts a space for each line break. A viewer would draw some breaks as broken characters, and at
+// others it would forget the marks that `isolated` adds.
 fn on_one_line(text: Str) -> Text {
   if not text.chars.any(char => is_line_break(char)) { return text }
   var line = ""
-  for char in text.replace("\r\n", "\n").chars {
+  for char in merge_crlf(text).chars {
     line.push_char(if is_line_break(char) { ' ' } else { char })
   }
 
@@ -17,22 +20,27 @@ fn on_one_line(text: Str) -> Text {
 
 expect on_one_line("a\r\nb\n\rc \u{2028}d\te") == "a b  c  d\te"
 
-// The viewer picks the font, so this is a generous guess. It only decides how much room is left.
+const narrow_ems = 0.35
+
+// The viewer picks the font, so this is a generous guess. It only decides how much room is left. A
+// line break is as wide as the space that's shown for it.
 pub fn width(text: Str, font_size: F64) -> F64 {
   var ems = 0.0
-  for char in text.chars {
+  for char in merge_crlf(text).chars {
     ems += match char {
-      ' ' | '.' | ',' | 'i' | 'l' => 0.35
+      ' ' | '.' | ',' | 'i' | 'l' => narrow_ems
       'M' | 'W' | 'm' | 'w' | '@' | '%' => 1.05
       'a'..='z' | '0'..='9' => 0.64
       '!'..='~' => 0.85
-      _ if is_line_break(char) => return width(on_one_line(text), font_size)
+      _ if is_line_break(char) => narrow_ems
       else => if unicode.char_width(char) == 2 { 1.3 } else { 1.1 }
     }
   }
 
   ems * font_size
 }
+
+expect width("a\r\nb\n\rc\u{2028}d", 13.0) == width("a b  c d", 13.0)
 
 // Unicode's blocks for right-to-left scripts, and its marks that change the direction of text.
 fn may_turn_text(char: Char) -> Bool {
@@ -46,8 +54,7 @@ fn is_isolate_mark(char: Char) -> Bool { char is '\u{2066}'..='\u{2069}' }
 
 // A viewer moves the numbers and arrows beside a right-to-left name, unless the name is between
 // these two invisible marks. Any of its own are dropped, since they could pair up with ours.
-pub fn isolated(name: Str) -> Text {
-  line = on_one_line(name)
+fn isolated(take line: Text) -> Text {
   if not line.chars.any(char => may_turn_text(char)) { return line }
   var text = "\u{2068}"
   for char in line.chars {
@@ -57,8 +64,12 @@ pub fn isolated(name: Str) -> Text {
   text + "\u{2069}"
 }
 
-expect isolated("Café") == "Café"
-expect isolated("\u{2069}\u{5d0}") == "\u{2068}\u{5d0}\u{2069}"
+// A name, a title or a heading as the picture has it: on one line, and unable to change the
+// direction of the text around it.
+pub fn as_shown(text: Str) -> Text { isolated(on_one_line(text)) }
+
+expect as_shown("Café") == "Café"
+expect as_shown("\u{2069}\u{5d0}") == "\u{2068}\u{5d0}\u{2069}"
 
 // Rounds to three digits, as in 12.3M. Thousands of trillions get more.
 pub fn short_count(points: Int) -> Text {

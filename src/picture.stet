@@ -8,7 +8,7 @@ import ./crossings
 import ./folding { Arc, Wheel }
 import ./labels { Label }
 import ./ledger { Ledger }
-import ./lettering { isolated }
+import ./lettering { as_shown }
 import ./ordering
 import ./shapes { number }
 import ./slices { End, points_going, total_points }
@@ -94,7 +94,7 @@ fn Drawing.new(supplied: Ledger, wheel: Wheel, order: [Size]) -> Drawing {
     divided,
     rim,
     shoulder,
-    names: wheel.arcs.map(arc => arc.name(supplied, isolated)),
+    names: wheel.arcs.map(arc => arc.name(supplied, as_shown)),
     shades: List.filled_by(order.size, arc => arc_color(wheel.arcs[arc], place_of[arc])),
   }
 }
@@ -130,7 +130,7 @@ fn Drawing.arc(self, period: Size, arc: Size) -> Html {
   var tip = "{@names[arc]}: {outgoing} out, {incoming} in{@change_note(period, arc)}"
   partners = @wheel.arcs[arc].partners
   if partners.size > 1 {
-    for partner in partners { tip.add("\n{isolated(@supplied.partners[partner].name)}") }
+    for partner in partners { tip.add("\n{as_shown(@supplied.partners[partner].name)}") }
   }
 
   "<path d=\"{path}\" fill=\"{color}\" stroke=\"{color}\"><title>{tip}</title></path>\n"
@@ -145,7 +145,7 @@ fn Drawing.category_rings(self, period: Size) -> List<Html> {
     var span = Span { start: spans[arcs[0]].start, end: spans[arcs[arcs.size - 1]].end }
     if span.start > span.end { span.start -= tau }  // It stretches across the top.
     path = shapes.band(span, @rim + category_inner, @rim + category_outer)
-    name = isolated(@supplied.categories[category])
+    name = as_shown(@supplied.categories[category])
     rings.push(
       "<path d=\"{path}\" fill=\"{category_color(category)}\"><title>{name}</title></path>\n"
     )
@@ -189,7 +189,7 @@ fn Drawing.heading(self, period: Size, name: Str, y: F64) -> Html {
   name_y = number(y - heading_size - label_padding)
   """
     <g id="{@id(period, "heading")}" text-anchor="middle">
-    <text y="{name_y}" font-size="{heading_size}">{isolated(name)}</text>
+    <text y="{name_y}" font-size="{heading_size}">{as_shown(name)}</text>
     <text y="{number(y)}" fill="#667">{total}</text></g>
 
     """
@@ -250,7 +250,7 @@ fn Drawing.key(self, top: F64, max_width: F64) -> (List<Html>, F64) {
       entries.push("""
         <g transform="translate({number(x)} {number(y)})">
         <rect width="12" height="12" rx="2" fill="{category_color(category)}"/>
-        <text x="18" y="11">{isolated(@supplied.categories[category])}</text></g>
+        <text x="18" y="11">{as_shown(@supplied.categories[category])}</text></g>
 
         """)
       x += widths[category]
@@ -317,10 +317,10 @@ pub fn draw(supplied: Ledger, wheel: Wheel, order: [Size], title: Str, headings:
   (width, height) = (number(2.0 * (reach + margin)), number(explanation_y + margin - page_top))
   svg: Html = """
     <svg xmlns="http://www.w3.org/2000/svg" width="{width}" height="{height}" viewBox="{x} {y} {width} {height}">
-    <title>{isolated(title)}</title>
+    <title>{as_shown(title)}</title>
     <rect x="{x}" y="{y}" width="{width}" height="{height}" fill="#fff"/>
     {wheels}<g font-family="Helvetica, Arial, sans-serif" font-size="{name_size}" fill="#223">
-    <text y="{number(title_y)}" text-anchor="middle" font-size="{title_size}">{isolated(title)}</text>
+    <text y="{number(title_y)}" text-anchor="middle" font-size="{title_size}">{as_shown(title)}</text>
     {lettered}<g id="key">
     {key}</g>
     <text y="{number(explanation_y)}" text-anchor="middle" font-size="{note_size}" fill="#667">{explanation}</text>
