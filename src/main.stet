@@ -162,7 +162,7 @@ fn run(options: Options) {
   // The order that's drawn is whole, unbroken, and no more tangled than the supplied one.
   claim before picture.draw(_, folded, drawn, _, _) {
     ordering.has_each_arc_once(drawn, folded.arcs)
-      and ordering.is_unbroken_around(drawn, folded.arcs)
+      and ordering.is_unbroken_as_circle(drawn, folded.arcs)
       and ordering.is_no_worse(drawn, ordering.supplied_order(folded), folded)
   }
 
@@ -173,16 +173,16 @@ fn run(options: Options) {
         and folded.arcs[drawn[0]].partners == [named]
         and (not options.keep_order or ordering.is_turn_of(drawn, ordering.supplied_order(folded)))
     } else {
-      ordering.is_unbroken(drawn, folded.arcs)
+      ordering.is_unbroken_as_line(drawn, folded.arcs)
         and (not options.keep_order or drawn == ordering.supplied_order(folded))
     }
   }
 
   // Nor is it more tangled than the list as it's written, if that keeps its categories unbroken.
   claim before picture.draw(_, folded, drawn, _, _) {
-    if ordering.is_unbroken_as_listed(folded.arcs) {
+    if ordering.is_unbroken_as_circle(ordering.as_listed(folded.arcs), folded.arcs) {
       every ribbons in folded.periods {
-        tangle(ribbons, drawn) <= ordering.listed_tangle(ribbons, folded.arcs)
+        tangle(ribbons, drawn) <= tangle(ribbons, ordering.as_listed(folded.arcs))
       }
     }
   }

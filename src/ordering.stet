@@ -11,8 +11,9 @@ pub spec fn has_each_arc_once(order: [Size], arcs: [Arc]) -> Bool {
     and (every arc in 0..arcs.size { order.has(arc) })
 }
 
-// Whatever lies between two arcs of one category has that category too.
-pub spec fn is_unbroken(order: [Size], arcs: [Arc]) -> Bool {
+// Each category is in one piece, and none stretches across the top. So whatever lies between two
+// arcs of one category has that category too.
+pub spec fn is_unbroken_as_line(order: [Size], arcs: [Arc]) -> Bool {
   every last in 0..order.size {
     every middle in 0..last {
       every first in 0..middle {
@@ -24,34 +25,28 @@ pub spec fn is_unbroken(order: [Size], arcs: [Arc]) -> Bool {
   }
 }
 
-// The list's two ends meet on the wheel, so a category that has others between two of its arcs is
-// still in one piece if it has all the rest.
-pub spec fn is_unbroken_as_listed(arcs: [Arc]) -> Bool {
-  every last in 0..arcs.size {
+// Each category is in one piece, but one may stretch across the top, where the order's two ends
+// meet. So if a category has others between two of its arcs, it has all the rest.
+pub spec fn is_unbroken_as_circle(order: [Size], arcs: [Arc]) -> Bool {
+  every last in 0..order.size {
     every middle in 0..last {
       every first in 0..middle {
-        category = arcs[first].category
-        if arcs[last].category == category and arcs[middle].category != category {
-          every at in 0..arcs.size { first < at < last or arcs[at].category == category }
+        category = arcs[order[first]].category
+        if arcs[order[last]].category == category and arcs[order[middle]].category != category {
+          every at in 0..order.size { first < at < last or arcs[order[at]].category == category }
         }
       }
     }
   }
 }
 
-// Each category is in one piece, though that may stretch across the top.
-pub spec fn is_unbroken_around(order: [Size], arcs: [Arc]) -> Bool {
-  is_unbroken_as_listed(order.map(arc => arcs[arc]))
-}
-
+// The arcs go around as they do in `order`, starting from any one of them.
 pub spec fn is_turn_of(turned: [Size], order: [Size]) -> Bool {
   any start in 0..order.size { turned == order[start..] + order[..start] }
 }
 
-// The score of the list just as it's written.
-pub spec fn listed_tangle(ribbons: [Flow], arcs: [Arc]) -> Int {
-  tangle(ribbons, List<Size>.filled_by(arcs.size, arc => arc))
-}
+// The order of the list just as it's written.
+pub spec fn as_listed(arcs: [Arc]) -> List<Size> { List<Size>.filled_by(arcs.size, arc => arc) }
 
 spec fn first_arc_of(arcs: [Arc], category: Int) -> Int {
   arcs.find_where(arc => arc.category == category) else arcs.size
@@ -88,20 +83,13 @@ spec fn wraps_around(arcs: [Arc]) -> Bool {
     and arcs[arcs.size - 1].category == arcs[0].category
 }
 
-// The arcs go around as they're listed, starting from any one of them.
-spec fn is_turned_list(order: [Size]) -> Bool {
-  every place, arc in order {
-    arc == order[0] + place or arc == order[0] + place - order.size
-  }
-}
-
 spec fn joins_its_arcs(ribbons: [Flow], arcs: [Arc]) -> Bool {
   every ribbon in ribbons { ribbon.from < arcs.size and ribbon.to < arcs.size }
 }
 
 // Follows `wanted`, except that each category's arcs are brought up behind its first.
 fn gather(arcs: [Arc], wanted: [Size]) -> List<Size> {
-  claim has_each_arc_once(result, arcs) and is_unbroken(result, arcs)
+  claim has_each_arc_once(result, arcs) and is_unbroken_as_line(result, arcs)
   claim if wanted.size == arcs.size and is_listed_order(wanted) { follows_list(result, arcs) }
 
   place_of = crossings.places(wanted)
@@ -131,7 +119,7 @@ fn gather(arcs: [Arc], wanted: [Size]) -> List<Size> {
 
 fn has_whole_categories(order: [Size], arcs: [Arc]) -> Bool {
   proved require every arc in order { arc < arcs.size }
-  claim result == is_unbroken(order, arcs)
+  claim result == is_unbroken_as_line(order, arcs)
 
   var seen = Set<Size>()
   for place, arc in order {
@@ -149,31 +137,38 @@ fn has_whole_categories(order: [Size], arcs: [Arc]) -> Bool {
   true
 }
 
+fn turn(order: [Size], start: Size) -> List<Size> {
+  require start < order.size
+  claim is_turn_of(result, order)
+
+  order[start..] + order[..start]
+}
+
 // If the list ends in its first category and mixes no others, it only has to be turned, until that
 // category's last arcs come before its first.
 fn turn_list(arcs: [Arc]) -> List<Size>? {
-  claim (result is not none) == (is_unbroken_as_listed(arcs) and wraps_around(arcs))
+  claim (result is not none)
+    == (is_unbroken_as_circle(as_listed(arcs), arcs) and wraps_around(arcs))
   claim if result is some(order) {
     has_each_arc_once(order, arcs)
-      and is_unbroken(order, arcs)
-      and is_turned_list(order)
+      and is_unbroken_as_line(order, arcs)
+      and is_turn_of(order, as_listed(arcs))
       and arcs[order[0]].category == arcs[0].category
   }
 
   start = (try arcs.find_last_where(arc => arc.category != arcs[0].category)) + 1
   if start == arcs.size { return none }
-  order = List<Size>.filled_by(arcs.size, place => {
-    if start + place < arcs.size { start + place } else { start + place - arcs.size }
-  })
-
-  proof turned_list_has_each_arc(order, arcs)
+  listed = List<Size>.filled_by(arcs.size, arc => arc)
+  prove listed == as_listed(arcs)
+  order = turn(listed, start)
   if has_whole_categories(order, arcs) { order } else { none }
 }
 
 pub fn supplied_order(wheel: Wheel) -> List<Size> {
-  claim has_each_arc_once(result, wheel.arcs) and is_unbroken(result, wheel.arcs)
-  claim if is_unbroken_as_listed(wheel.arcs) and wraps_around(wheel.arcs) {
-    is_turned_list(result) and wheel.arcs[result[0]].category == wheel.arcs[0].category
+  claim has_each_arc_once(result, wheel.arcs) and is_unbroken_as_line(result, wheel.arcs)
+  claim if is_unbroken_as_circle(as_listed(wheel.arcs), wheel.arcs) and wraps_around(wheel.arcs) {
+    is_turn_of(result, as_listed(wheel.arcs))
+      and wheel.arcs[result[0]].category == wheel.arcs[0].category
   } else {
     follows_list(result, wheel.arcs)
   }
@@ -186,12 +181,17 @@ pub fn supplied_order(wheel: Wheel) -> List<Size> {
 
   // Any list that's an unbroken wheel already keeps its score.
   claim every ribbons in wheel.periods {
-    if is_unbroken_as_listed(wheel.arcs) and joins_its_arcs(ribbons, wheel.arcs) {
-      tangle(ribbons, result) == listed_tangle(ribbons, wheel.arcs)
+    if is_unbroken_as_circle(as_listed(wheel.arcs), wheel.arcs)
+        and joins_its_arcs(ribbons, wheel.arcs) {
+      tangle(ribbons, result) == tangle(ribbons, as_listed(wheel.arcs))
     }
   } by {
-    listed = List<Size>.filled_by(wheel.arcs.size, arc => arc)
-    turning_keeps_tangle(ribbons, wheel.arcs, result, listed)
+    if wraps_around(wheel.arcs) {
+      turning_keeps_tangle(ribbons, wheel.arcs, result, as_listed(wheel.arcs))
+    } else {
+      unbroken_list_is_grouped(wheel.arcs)
+      prove result == as_listed(wheel.arcs)
+    }
   }
 
   turn_list(wheel.arcs) else gather(wheel.arcs, List<Size>.filled_by(wheel.arcs.size, arc => arc))
@@ -204,7 +204,7 @@ pub spec fn is_no_worse(order: [Size], other: [Size], wheel: Wheel) -> Bool {
 // The proposal has to be better in some period, and worse in none. The supplied order wins a tie,
 // so that the wheel is only rearranged for a reason.
 pub fn choose(wheel: Wheel, proposal: [Size]) -> List<Size> {
-  claim has_each_arc_once(result, wheel.arcs) and is_unbroken(result, wheel.arcs)
+  claim has_each_arc_once(result, wheel.arcs) and is_unbroken_as_line(result, wheel.arcs)
   claim is_no_worse(result, supplied_order(wheel), wheel)
   claim result == supplied_order(wheel) or not is_no_worse(supplied_order(wheel), result, wheel)
 
@@ -225,8 +225,8 @@ pub fn choose(wheel: Wheel, proposal: [Size]) -> List<Size> {
 // to the front of its category could. So the category may then stretch across the top.
 pub fn start_with(wheel: Wheel, order: [Size], partner: Size) -> List<Size> {
   claim is_turn_of(result, order) and result[0] == wheel.arc_of[partner]
-  claim if has_each_arc_once(order, wheel.arcs) and is_unbroken(order, wheel.arcs) {
-    has_each_arc_once(result, wheel.arcs) and is_unbroken_around(result, wheel.arcs)
+  claim if has_each_arc_once(order, wheel.arcs) and is_unbroken_as_line(order, wheel.arcs) {
+    has_each_arc_once(result, wheel.arcs) and is_unbroken_as_circle(result, wheel.arcs)
   }
 
   claim every ribbons in wheel.periods {
@@ -234,11 +234,11 @@ pub fn start_with(wheel: Wheel, order: [Size], partner: Size) -> List<Size> {
       tangle(ribbons, result) == tangle(ribbons, order)
     }
   } by {
-    any_turn_keeps_tangle(ribbons, wheel.arcs, order, order.find(wheel.arc_of[partner]) else 0)
+    turning_keeps_tangle(ribbons, wheel.arcs, result, order)
   }
 
   start = order.find(wheel.arc_of[partner]) else panic("an order has every arc")
-  order[start..] + order[..start]
+  turn(order, start)
 }
 
 // If the first category stretches across the top, counts its arcs at the end of the order.

@@ -23,43 +23,23 @@ proof fn grouped_list_does_not_wrap(arcs: [Arc]) {
   claim not wraps_around(arcs)
 }
 
-proof fn turning_keeps_tangle(ribbons: [Flow], arcs: [Arc], turned: [Size], listed: [Size]) {
-  require joins_its_arcs(ribbons, arcs), has_each_arc_once(turned, arcs), is_turned_list(turned)
-  require listed.size == arcs.size, is_listed_order(listed)
-  claim tangle(ribbons, turned) == tangle(ribbons, listed)
+proof fn unbroken_list_is_grouped(arcs: [Arc]) {
+  require is_unbroken_as_circle(as_listed(arcs), arcs), not wraps_around(arcs)
+  claim is_grouped(arcs)
+
+  prove every at in 0..arcs.size { arcs[at] == arcs[as_listed(arcs)[at]] }
+  prove is_unbroken_as_line(as_listed(arcs), arcs)
+}
+
+proof fn turning_keeps_tangle(ribbons: [Flow], arcs: [Arc], turned: [Size], order: [Size]) {
+  require joins_its_arcs(ribbons, arcs), has_each_arc_once(order, arcs), is_turn_of(turned, order)
+  claim tangle(ribbons, turned) == tangle(ribbons, order)
   decreases ribbons.size
 
   if ribbons.last() is some(last) {
     earlier = ribbons[..ribbons.size - 1]
-    turning_keeps_tangle(earlier, arcs, turned, listed)
-    prove every arc in 0..arcs.size {
-      place_in(listed, arc) == arc
-        and place_in(turned, arc) == arc - turned[0] + if arc < turned[0] { arcs.size } else { 0 }
-    }
-
-    prove every other in earlier { cross(last, other, turned) == cross(last, other, listed) }
-  }
-}
-
-spec fn turned_place(order: [Size], arc: Int) -> Int {
-  arc - order[0] + if arc < order[0] { order.size } else { 0 }
-}
-
-proof fn turned_list_has_each_arc(order: [Size], arcs: [Arc]) {
-  require order.size == arcs.size, is_turned_list(order), every arc in order { arc < arcs.size }
-  claim every arc in 0..arcs.size { order[turned_place(order, arc)] == arc }
-  claim has_each_arc_once(order, arcs)
-}
-
-proof fn any_turn_keeps_tangle(ribbons: [Flow], arcs: [Arc], order: [Size], start: Int) {
-  require joins_its_arcs(ribbons, arcs), has_each_arc_once(order, arcs), 0 <= start < order.size
-  claim tangle(ribbons, order[start..] + order[..start]) == tangle(ribbons, order)
-  decreases ribbons.size
-
-  if ribbons.last() is some(last) {
-    turned = order[start..] + order[..start]
-    earlier = ribbons[..ribbons.size - 1]
-    any_turn_keeps_tangle(earlier, arcs, order, start)
+    turning_keeps_tangle(earlier, arcs, turned, order)
+    start = place_in(order, turned[0])
     prove every arc in 0..arcs.size {
       place = place_in(order, arc)
       place_in(turned, arc) == place - start + if place < start { order.size } else { 0 }
