@@ -22,12 +22,9 @@ pub data Layout { rooms: List<Span>, periods: List<Angles> }
 // Returns the gap before each place. On a crowded wheel they all shrink, to leave room for the
 // arcs.
 fn gaps(wheel: Wheel, order: [Size]) -> List<F64> {
-  categories = order.map(arc => wheel.arcs[arc].category)
-  var wanted = List.filled_by(order.size, place => {
-    if place > 0 and categories[place - 1] == categories[place] { arc_gap } else { category_gap }
-  })
+  var wanted = List.filled(order.size, arc_gap)
+  for stretch in ordering.stretches(wheel, order) { wanted[stretch.first] = category_gap }
 
-  if ordering.arcs_before_top(wheel, order) > 0 { wanted[0] = arc_gap }
   scale = min(1.0, max_all_gaps / wanted.sum())
   wanted.map(gap => gap * scale)
 }

@@ -241,9 +241,25 @@ pub fn start_with(wheel: Wheel, order: [Size], partner: Size) -> List<Size> {
   turn(order, start)
 }
 
-// If the first category stretches across the top, counts its arcs at the end of the order.
-pub fn arcs_before_top(wheel: Wheel, order: [Size]) -> Size {
-  category = wheel.arcs[order[0]].category
-  last_other = order.find_last_where(arc => wheel.arcs[arc].category != category) else return 0
-  order.size - 1 - last_other
+// The places of a category's first and last arcs, going clockwise. If it stretches across the top,
+// `first` is the higher one.
+pub data Stretch { category: Size, first: Size, last: Size }
+
+// Returns each category's stretch of the wheel, starting with the one that has the first arc.
+pub fn stretches(wheel: Wheel, order: [Size]) -> List<Stretch> {
+  categories = order.map(arc => wheel.arcs[arc].category)
+  var ends = List<Size>()
+  for place, category in categories {
+    if category != categories[(place + 1) % order.size] { ends.push(place) }
+  }
+
+  if ends.is_empty() { ends.push(order.size - 1) }  // A wheel's only category ends at the top.
+  List.filled_by(ends.size, at => {
+    previous_end = ends[(at - 1).floor_mod(ends.size)]
+    Stretch {
+      category: categories[ends[at]],
+      first: (previous_end + 1) % order.size,
+      last: ends[at],
+    }
+  })
 }

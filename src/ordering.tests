@@ -55,7 +55,9 @@ test "an order is turned to start with a partner's arc, and keeps its scores" (
 
 test "a category stretches across the top only if others come between its arcs" {
   wheel = wheel_of([0, 0, 0, 1], [])
-  expect arcs_before_top(wheel, [0, 1, 2, 3]) == 0
-  expect arcs_before_top(wheel, [2, 3, 0, 1]) == 2
-  expect arcs_before_top(wheel_of([0, 0], []), [1, 0]) == 0
+  expect stretches(wheel, [0, 1, 2, 3])
+    == [Stretch { category: 0, first: 0, last: 2 }, Stretch { category: 1, first: 3, last: 3 }]
+  expect stretches(wheel, [2, 3, 0, 1])
+    == [Stretch { category: 0, first: 2, last: 0 }, Stretch { category: 1, first: 1, last: 1 }]
+  expect stretches(wheel_of([0, 0], []), [1, 0]) == [Stretch { category: 0, first: 0, last: 1 }]
 }

@@ -34,7 +34,6 @@ type Drawing {
   supplied: read Ledger,
   wheel: read Wheel,
   order: [Size],
-  grouped: List<Size>,             // the order, from where its first category begins
   divided: List<List<List<End>>>,  // by period, and then by arc
   layout: Layout,
   rim: F64,
@@ -67,6 +66,16 @@ fn arc_color(arc: Arc, place: Size) -> Color {
   tint(arc.category, [0.56, 0.73, 0.64][place % 3], 0.135)
 }
 
+// Returns each arc's color. Places are counted from where the first category starts, so that its
+// shades run on across the top.
+fn arc_colors(wheel: Wheel, order: [Size]) -> List<Color> {
+  start = ordering.stretches(wheel, order)[0].first
+  place_of = crossings.places(order)
+  List.filled_by(order.size, arc => {
+    arc_color(wheel.arcs[arc], (place_of[arc] - start).floor_mod(order.size))
+  })
+}
+
 // A wide ribbon needs a long tip to look pointed. All tips are as long as the widest one needs,
 // since ribbons only stay apart if they cross the same circle.
 fn tip_length(heads: [Span], rim: F64) -> F64 {
@@ -80,22 +89,18 @@ expect tip_length([Span { start: 0.0, end: 0.1 }, Span { start: 1.0, end: 2.0 }]
 fn Drawing.new(supplied: Ledger, wheel: Wheel, order: [Size]) -> Drawing {
   divided = wheel.periods.map(ribbons => slices.divide(ribbons, order))
   layout = angles.measure(wheel, order, divided)
-  var grouped = copy order
-  grouped.rotate_right(ordering.arcs_before_top(wheel, order))
-  place_of = crossings.places(grouped)
   rim = max(290.0, 3.5 * F64(order.size))  // A wheel with many names grows to keep up with them.
   shoulder = rim - tip_length(layout.periods.flat_map(period => period.heads), rim)
   Drawing {
     supplied,
     wheel,
     order,
-    grouped,
     layout,
     divided,
     rim,
     shoulder,
     names: wheel.arcs.map(arc => arc.name(supplied, as_shown)),
-    shades: List.filled_by(order.size, arc => arc_color(wheel.arcs[arc], place_of[arc])),
+    shades: arc_colors(wheel, order),
   }
 }
 
@@ -140,9 +145,13 @@ fn Drawing.arc(self, period: Size, arc: Size) -> Html {
 fn Drawing.category_rings(self, period: Size) -> List<Html> {
   spans = @layout.periods[period].arcs
   var rings = List<Html>()
-  for arcs in @grouped.chunks_by(arc => @wheel.arcs[arc].category) {
-    category = @wheel.arcs[arcs[0]].category
-    var span = Span { start: spans[arcs[0]].start, end: spans[arcs[arcs.size - 1]].end }
+  for stretch in ordering.stretches(@wheel, @order) {
+    category = stretch.category
+    var span = Span {
+      start: spans[@order[stretch.first]].start,
+      end: spans[@order[stretch.last]].end,
+    }
+
     if span.start > span.end { span.start -= tau }  // It stretches across the top.
     path = shapes.band(span, @rim + category_inner, @rim + category_outer)
     name = as_shown(@supplied.categories[category])
