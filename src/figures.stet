@@ -32,7 +32,7 @@ fn cell(name: Str) -> Text {
 pub fn to_csv(supplied: Ledger, wheel: Wheel) -> Text {
   periods = supplied.periods.map(flows => tally(flows, supplied.partners.size))
   arc_names = wheel.arcs.map(arc => cell(arc.name(supplied, name => name)))
-  columns = if periods.size == 1 { "out,in" } else { "out_before,in_before,out,in,change" }
+  columns = if wheel.is_comparison() { "out_before,in_before,out,in,change" } else { "out,in" }
   var text = "partner,category,arc,{columns}\n"
   for index, partner in supplied.partners {
     category = supplied.categories[partner.category]

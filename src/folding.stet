@@ -18,6 +18,8 @@ pub fn Arc.name(self, supplied: Ledger, write: fn(Str) -> Text) -> Text {
 // partner's arc.
 pub data Wheel { arcs: List<Arc>, arc_of: List<Size>, periods: List<List<Flow>> }
 
+pub fn Wheel.is_comparison(self) -> Bool { @periods.size > 1 }
+
 pub spec fn sent(flows: [Flow], at: Int) -> Int {
   flows.sum(flow => if flow.from == at { flow.points } else { 0 })
 }

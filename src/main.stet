@@ -49,9 +49,9 @@ Options is cli.Cli {
   first as "--first PARTNER"
 }
 
-// Periods are only named if there are two.
+// A period is named for its file.
 fn Options.period_names(self) -> List<Text> {
-  if @compare is some(earlier) { [earlier.text(), @flows.text()] } else { [] }
+  if @compare is some(earlier) { [earlier.text(), @flows.text()] } else { [@flows.text()] }
 }
 
 data Failure { exit_code: u8, message: Text }
@@ -221,7 +221,7 @@ fn run(options: Options) {
 
   if options.table { print_table(figures.to_csv(supplied, wheel)) }
   for period in 0..wheel.periods.size {
-    if not names.is_empty() { io.print_error(names[period]) }
+    if wheel.is_comparison() { io.print_error(names[period]) }
     io.print_error(summary(supplied, wheel, period, order))
   }
 }

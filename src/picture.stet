@@ -30,6 +30,19 @@ const key_row_height = 22.0
 const explanation =
   "Ribbons have the color of the partner that the points leave, and point to where they go."
 
+// What a wheel on the page shows. `index` is its place in a list that's by period.
+table Period | index: Size | id_prefix: Str {
+  only       | 0           | ""
+  earlier    | 0           | "earlier-"
+  later      | 1           | "later-"
+}
+
+fn periods_of(wheel: Wheel) -> List<Period> {
+  if wheel.is_comparison() { [:earlier, :later] } else { [:only] }
+}
+
+fn Period.id(self, group: Str) -> Text { "{@id_prefix}{group}" }
+
 type Drawing {
   supplied: read Ledger,
   wheel: read Wheel,
@@ -105,15 +118,15 @@ fn Drawing.new(supplied: Ledger, wheel: Wheel, order: [Size]) -> Drawing {
 }
 
 // The heaviest are drawn first, so that they don't hide the thin ones.
-fn Drawing.ribbons(self, period: Size) -> List<Html> {
-  @wheel.periods[period]
+fn Drawing.ribbons(self, period: Period) -> List<Html> {
+  @wheel.periods[period.index]
     .sorted_indexes((a, b) => a.points > b.points)
     .map(index => @ribbon(period, index))
 }
 
-fn Drawing.ribbon(self, period: Size, index: Size) -> Html {
-  ribbon = @wheel.periods[period][index]
-  measured = @layout.periods[period]
+fn Drawing.ribbon(self, period: Period, index: Size) -> Html {
+  ribbon = @wheel.periods[period.index][index]
+  measured = @layout.periods[period.index]
   path = shapes.ribbon(measured.tails[index], measured.heads[index], @shoulder, @rim)
   color = @shades[ribbon.from]
   tip = "{@names[ribbon.from]} → {@names[ribbon.to]}: {ribbon.points.with_commas()}"
@@ -121,17 +134,17 @@ fn Drawing.ribbon(self, period: Size, index: Size) -> Html {
 }
 
 // The later period's totals end in the arc's change.
-fn Drawing.change_note(self, period: Size, arc: Size) -> Text {
-  if period == 0 { return "" }
-  (before, after) = (@divided[period - 1][arc], @divided[period][arc])
+fn Drawing.change_note(self, period: Period, arc: Size) -> Text {
+  if period is not :later { return "" }
+  (before, after) = (@divided[Period.earlier.index][arc], @divided[Period.later.index][arc])
   " ({change.describe(total_points(before), total_points(after))})"
 }
 
-fn Drawing.arc(self, period: Size, arc: Size) -> Html {
-  path = shapes.band(@layout.periods[period].arcs[arc], @rim + arc_inner, @rim + arc_outer)
+fn Drawing.arc(self, period: Period, arc: Size) -> Html {
+  path = shapes.band(@layout.periods[period.index].arcs[arc], @rim + arc_inner, @rim + arc_outer)
   color = @shades[arc]
-  outgoing = points_going(@divided[period][arc], :outgoing).with_commas()
-  incoming = points_going(@divided[period][arc], :incoming).with_commas()
+  outgoing = points_going(@divided[period.index][arc], :outgoing).with_commas()
+  incoming = points_going(@divided[period.index][arc], :incoming).with_commas()
   var tip = "{@names[arc]}: {outgoing} out, {incoming} in{@change_note(period, arc)}"
   partners = @wheel.arcs[arc].partners
   if partners.size > 1 {
@@ -142,8 +155,8 @@ fn Drawing.arc(self, period: Size, arc: Size) -> Html {
 }
 
 // A thin ring joins each category's arcs.
-fn Drawing.category_rings(self, period: Size) -> List<Html> {
-  spans = @layout.periods[period].arcs
+fn Drawing.category_rings(self, period: Period) -> List<Html> {
+  spans = @layout.periods[period.index].arcs
   var rings = List<Html>()
   for stretch in ordering.stretches(@wheel, @order) {
     category = stretch.category
@@ -163,14 +176,14 @@ fn Drawing.category_rings(self, period: Size) -> List<Html> {
   rings
 }
 
-fn Drawing.totals(self, period: Size, arc: Size) -> Text {
-  outgoing = lettering.short_count(points_going(@divided[period][arc], :outgoing))
-  incoming = lettering.short_count(points_going(@divided[period][arc], :incoming))
+fn Drawing.totals(self, period: Period, arc: Size) -> Text {
+  outgoing = lettering.short_count(points_going(@divided[period.index][arc], :outgoing))
+  incoming = lettering.short_count(points_going(@divided[period.index][arc], :incoming))
   "{outgoing} out · {incoming} in{@change_note(period, arc)}"
 }
 
 // How far the label reaches to the left or right of the center.
-fn Drawing.label_reach(self, period: Size, arc: Size, label: Label) -> F64 {
+fn Drawing.label_reach(self, period: Period, arc: Size, label: Label) -> F64 {
   label.anchor.x.abs()
     + 2.0 * label_padding
     + lettering.width(@names[arc], name_size)
@@ -178,7 +191,7 @@ fn Drawing.label_reach(self, period: Size, arc: Size, label: Label) -> F64 {
 }
 
 // The name is next to the leader on either side, with the totals beyond it.
-fn Drawing.label(self, period: Size, arc: Size, label: Label) -> Html {
+fn Drawing.label(self, period: Period, arc: Size, label: Label) -> Html {
   points = label.leader.map(point => point.pair()).join(" ")
   x = number(label.anchor.x + label.side.sign() * label_padding)
   y = number(label.anchor.y + 0.35 * name_size)
@@ -193,49 +206,43 @@ fn Drawing.label(self, period: Size, arc: Size, label: Label) -> Html {
 }
 
 // A period's name and its total points. `y` is the total's baseline.
-fn Drawing.heading(self, period: Size, name: Str, y: F64) -> Html {
-  total = @wheel.periods[period].sum(ribbon => ribbon.points).with_noun("point", "points")
+fn Drawing.heading(self, period: Period, name: Str, y: F64) -> Html {
+  total = @wheel.periods[period.index].sum(ribbon => ribbon.points).with_noun("point", "points")
   name_y = number(y - heading_size - label_padding)
   """
-    <g id="{@id(period, "heading")}" text-anchor="middle">
+    <g id="{period.id("heading")}" text-anchor="middle">
     <text y="{name_y}" font-size="{heading_size}">{as_shown(name)}</text>
     <text y="{number(y)}" fill="#667">{total}</text></g>
 
     """
 }
 
-fn Drawing.is_comparison(self) -> Bool { @wheel.periods.size > 1 }
-
-fn Drawing.id(self, period: Size, group: Str) -> Text {
-  if @is_comparison() { "{["earlier", "later"][period]}-{group}" } else { group }
-}
-
 // Moves the earlier period's part of the picture to the left, and the later one's to the right.
-fn Drawing.side_by_side(self, offset: F64, part: fn(Size) -> Html) -> List<Html> {
-  if not @is_comparison() { return [part(0)] }
+fn Drawing.side_by_side(self, offset: F64, part: fn(Period) -> Html) -> List<Html> {
+  if not @wheel.is_comparison() { return [part(:only)] }
   var parts = List<Html>()
-  for period, x in [-offset, offset] {
+  for (period, x) in [(Period.earlier, -offset), (Period.later, offset)] {
     parts.push("<g transform=\"translate({number(x)} 0)\">\n{part(period)}</g>\n")
   }
 
   parts
 }
 
-fn Drawing.rings_and_ribbons(self, period: Size) -> Html {
+fn Drawing.rings_and_ribbons(self, period: Period) -> Html {
   """
-    <g id="{@id(period, "ribbons")}" fill-opacity="0.66" stroke-width="0.4" stroke-linejoin="round">
+    <g id="{period.id("ribbons")}" fill-opacity="0.66" stroke-width="0.4" stroke-linejoin="round">
     {@ribbons(period)}</g>
-    <g id="{@id(period, "arcs")}" stroke-width="0.4">
+    <g id="{period.id("arcs")}" stroke-width="0.4">
     {@order.map(arc => @arc(period, arc))}</g>
-    <g id="{@id(period, "categories")}">
+    <g id="{period.id("categories")}">
     {@category_rings(period)}</g>
 
     """
 }
 
-fn Drawing.all_labels(self, period: Size, placed: [Label]) -> Html {
+fn Drawing.all_labels(self, period: Period, placed: [Label]) -> Html {
   labeled = @order.map(arc => @label(period, arc, placed[arc]))
-  "<g id=\"{@id(period, "names")}\">\n{labeled}</g>\n"
+  "<g id=\"{period.id("names")}\">\n{labeled}</g>\n"
 }
 
 // Lists the categories in centered rows, from `top` down. Returns the key and where it ends.
@@ -271,8 +278,14 @@ fn Drawing.key(self, top: F64, max_width: F64) -> (List<Html>, F64) {
   (entries, y)
 }
 
-// `headings` has each period's name if they're compared, and is empty otherwise.
-pub fn draw(supplied: Ledger, wheel: Wheel, order: [Size], title: Str, headings: [Text]) -> Text {
+// The periods' names are only shown if there are two to compare.
+pub fn draw(
+  supplied: Ledger,
+  wheel: Wheel,
+  order: [Size],
+  title: Str,
+  period_names: [Text],
+) -> Text {
   // What becomes angles is this wheel, in this order, with its arcs exactly divided.
   claim before angles.measure(measured, around, divided) {
     measured == wheel
@@ -289,12 +302,14 @@ pub fn draw(supplied: Ledger, wheel: Wheel, order: [Size], title: Str, headings:
 
   // Each wheel gets the same room, which holds all of its text.
   var wheel_reach = radius, top = -radius, bottom = radius
-  for name in headings {
-    wheel_reach = max(wheel_reach, lettering.width(name, heading_size) / 2.0)
+  if wheel.is_comparison() {
+    for name in period_names {
+      wheel_reach = max(wheel_reach, lettering.width(name, heading_size) / 2.0)
+    }
   }
 
   for arc, label in placed {
-    for period in 0..wheel.periods.size {
+    for period in periods_of(wheel) {
       wheel_reach = max(wheel_reach, drawing.label_reach(period, arc, label))
     }
 
@@ -306,17 +321,17 @@ pub fn draw(supplied: Ledger, wheel: Wheel, order: [Size], title: Str, headings:
   }
 
   // The page grows to hold everything, and keeps the wheels around its middle.
-  offset = if drawing.is_comparison() { wheel_reach + margin / 2.0 } else { 0.0 }
+  offset = if wheel.is_comparison() { wheel_reach + margin / 2.0 } else { 0.0 }
   var reach = max(offset + wheel_reach, lettering.width(title, title_size) / 2.0)
   for name in supplied.categories { reach = max(reach, lettering.width(name, name_size) / 2.0) }
 
   heading_y = top - margin
-  title_y = if headings.is_empty() { heading_y } else { heading_y - 2.0 * heading_size - margin }
+  title_y = if wheel.is_comparison() { heading_y - 2.0 * heading_size - margin } else { heading_y }
   wheels = drawing.side_by_side(offset, period => drawing.rings_and_ribbons(period))
   lettered = drawing.side_by_side(offset, period => {
     names = drawing.all_labels(period, placed)
-    if headings.is_empty() { return names }
-    "{drawing.heading(period, headings[period], heading_y)}{names}"
+    if period is :only { return names }
+    "{drawing.heading(period, period_names[period.index], heading_y)}{names}"
   })
 
   (key, key_end) = drawing.key(bottom + margin, 2.0 * reach)

@@ -13,7 +13,7 @@ test "a category that stretches across the top has one ring, which runs clockwis
   arcs = drawing.layout.periods[0].arcs
   radius = drawing.rim + category_outer
   (left, right) = (shapes.polar(radius, arcs[0].start), shapes.polar(radius, arcs[1].end))
-  rings = drawing.category_rings(0)
+  rings = drawing.category_rings(:only)
   expect rings.size == 3 and left.x < 0.0 < right.x
   expect rings[0].xml().contains("M{left.pair()}A314.00,314.00 0 0 1 {right.pair()}L")
 }
