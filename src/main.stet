@@ -3,13 +3,13 @@
 import cli
 import io
 import system
-import ./crossings { tangle }
+import ./arrangement { Arrangement, arrange }
+import ./crossings
 import ./figures
 import ./folding { Percent, Wheel }
 import ./ledger { InputError, Ledger }
 import ./ordering
 import ./picture
-import ./search
 
 // The only file that's ever written is --out, and only once it's known to be none of the inputs.
 claim never uses files except [files.read, io.save_or_print]
@@ -141,49 +141,37 @@ fn print_table(csv: Str) {
   }
 }
 
-// No wheel is as asked if --first names no listed partner.
-spec fn is_folded_as_asked(folded: Wheel, supplied: Ledger, options: Options) -> Bool {
-  if options.first is some(name) {
-    supplied.partner_named(name) is some(partner)
-      and folded == folding.fold(supplied, options.fold_below, partner)
-  } else {
-    folded == folding.fold(supplied, options.fold_below)
+fn print_summaries(supplied: Ledger, wheel: Wheel, order: [Size], period_names: [Text]) {
+  for period, name in period_names {
+    if wheel.is_comparison() { io.print_error(name) }
+    io.print_error(summary(supplied, wheel, period, order))
   }
 }
 
+// There's none if --first names no listed partner.
+spec fn arranged_as_asked(supplied: Ledger, options: Options) -> Arrangement? {
+  first: Size? = if options.first is some(name) { try supplied.partner_named(name) } else { none }
+  arrange(supplied, options.fold_below, first, options.keep_order)
+}
+
 fn run(options: Options) {
-  // What's drawn is the ledger that was read, folded as the options ask.
-  claim before picture.draw(shown, folded, _, _, _) {
-    any read_ledger(_) returned loaded {
-      shown == loaded and is_folded_as_asked(folded, loaded, options)
-    }
-  }
-
-  // The order that's drawn is whole, unbroken, and no more tangled than the supplied one.
-  claim before picture.draw(_, folded, drawn, _, _) {
-    ordering.has_each_arc_once(drawn, folded.arcs)
-      and ordering.is_unbroken_as_circle(drawn, folded.arcs)
-      and ordering.is_no_worse(drawn, ordering.supplied_order(folded), folded)
-  }
-
-  // The named partner is alone on the first arc. The wheel is only turned for that.
+  // What's drawn is the ledger that was read, arranged as the options ask. So the picture gets
+  // every rule that `arrange` claims.
   claim before picture.draw(shown, folded, drawn, _, _) {
-    if options.first is some(name) {
-      shown.partner_named(name) is some(named)
-        and folded.arcs[drawn[0]].partners == [named]
-        and (not options.keep_order or ordering.is_turn_of(drawn, ordering.supplied_order(folded)))
-    } else {
-      ordering.is_unbroken_as_line(drawn, folded.arcs)
-        and (not options.keep_order or drawn == ordering.supplied_order(folded))
+    any read_ledger(_) returned loaded {
+      shown == loaded
+        and arranged_as_asked(loaded, options) is some(asked)
+        and folded == asked.wheel
+        and drawn == asked.order
     }
   }
 
-  // Nor is it more tangled than the list as it's written, if that keeps its categories unbroken.
-  claim before picture.draw(_, folded, drawn, _, _) {
-    if ordering.is_unbroken_as_circle(ordering.as_listed(folded.arcs), folded.arcs) {
-      every ribbons in folded.periods {
-        tangle(ribbons, drawn) <= tangle(ribbons, ordering.as_listed(folded.arcs))
-      }
+  // The table is of the same ledger and arcs.
+  claim before figures.to_csv(listed, folded) {
+    any read_ledger(_) returned loaded {
+      listed == loaded
+        and arranged_as_asked(loaded, options) is some(asked)
+        and folded == asked.wheel
     }
   }
 
@@ -192,38 +180,21 @@ fn run(options: Options) {
     picture.draw.calls.size == if options.table and options.out is none { 0 } else { 1 }
   }
 
-  // The table is of the same ledger and arcs, and has to wait until any picture is saved.
-  claim before figures.to_csv(listed, folded) {
-    any read_ledger(_) returned loaded {
-      listed == loaded and is_folded_as_asked(folded, loaded, options)
-    }
-  }
-
+  // The table is only printed if it's asked for, and has to wait until any picture is saved.
   claim before print_table(_) {
     options.table and (options.out is none or io.save_or_print returned _)
   }
 
   supplied = read_ledger(options)
   first = find_first(options, supplied)
-  wheel = folding.fold(supplied, options.fold_below, first)
-  var order = if options.keep_order {
-    ordering.supplied_order(wheel)
-  } else {
-    ordering.choose(wheel, search.propose(wheel))
-  }
-
-  if first is some(partner) { order = ordering.start_with(wheel, order, partner) }
-
+  Arrangement { wheel, order } = arrange(supplied, options.fold_below, first, options.keep_order)
   names = options.period_names()
   if options.out is not none or not options.table {
     write_picture(options, picture.draw(supplied, wheel, order, options.title, names))
   }
 
   if options.table { print_table(figures.to_csv(supplied, wheel)) }
-  for period in 0..wheel.periods.size {
-    if wheel.is_comparison() { io.print_error(names[period]) }
-    io.print_error(summary(supplied, wheel, period, order))
-  }
+  print_summaries(supplied, wheel, order, names)
 }
 
 fn main() -> u8 {

@@ -1,6 +1,7 @@
 // Runs the real main on a simulated machine, for the tests in command/.
 import server/scenarios { CommandResult, read_file, run_command, write_file }
 import ./samples { Sample }
+import ./search
 
 // The texts of the files that a test's commands can name. Each file is called what its field is.
 pub data Inputs { partners: Text, flows: Text, earlier: Text? = none }
