@@ -244,16 +244,14 @@ fn ribbons_of(flows: [Flow], arc_of: [Size]) -> List<Flow> {
 // Folds the partners whose arcs would take up less than `below` percent of every period's wheel.
 // The `spared` partner keeps an arc of its own, however small it is.
 pub fn fold(supplied: Ledger, below: Percent, spared: Size? = none) -> Wheel {
-  claim result.periods.size == supplied.periods.size
-  claim every period, ribbons in result.periods {
-    carries(ribbons, supplied.periods[period], result.arcs) and is_merged(ribbons)
-  }
-
-  claim every partner in 0..supplied.partners.size {
-    any arc in result.arcs { arc.partners.has(partner) }
-  }
-
+  // Every partner is in exactly one arc, which is the one that `arc_of` gives.
+  claim result.arc_of.size == supplied.partners.size and lists_match(result.arcs, result.arc_of)
   claim result.arcs.sum(arc => arc.partners.size) == supplied.partners.size
+
+  // The arcs come in the order of the list.
+  claim follows_partners(result.arcs)
+
+  // An arc's partners are of its category, and only minor ones share it.
   claim every arc in result.arcs {
     every partner in arc.partners {
       partner < supplied.partners.size
@@ -275,12 +273,18 @@ pub fn fold(supplied: Ledger, below: Percent, spared: Size? = none) -> Wheel {
     }
   }
 
+  // The spared partner is alone on its arc.
   claim if spared is some(partner) and partner < supplied.partners.size {
     result.arcs[result.arc_of[partner]].partners == [partner]
   }
 
-  claim follows_partners(result.arcs)
-  claim result.arc_of.size == supplied.partners.size and lists_match(result.arcs, result.arc_of)
+  // No points are lost, invented or sent the wrong way, in any period.
+  claim result.periods.size == supplied.periods.size
+  claim every period, ribbons in result.periods {
+    carries(ribbons, supplied.periods[period], result.arcs) and is_merged(ribbons)
+  }
+
+  // The figures of an arc's partners, as the table has them, add up to the arc's.
   claim every period, ribbons in result.periods {
     every arc in 0..result.arcs.size {
       adds_up(ribbons, supplied.periods[period], result.arc_of, arc)
