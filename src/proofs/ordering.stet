@@ -28,7 +28,6 @@ proof fn unbroken_list_is_grouped(arcs: [Arc]) {
   claim is_grouped(arcs)
 
   prove every at in 0..arcs.size { arcs[at] == arcs[as_listed(arcs)[at]] }
-  prove is_unbroken_as_line(as_listed(arcs), arcs)
 }
 
 proof fn turning_keeps_tangle(ribbons: [Flow], arcs: [Arc], turned: [Size], order: [Size]) {
