@@ -1,5 +1,4 @@
 // Reads the columns that we need from a CSV file, as a person or a spreadsheet may have written it.
-import arrays
 import csv
 import unicode
 
@@ -122,7 +121,11 @@ pub type Reader<n> {
 pub fn open<n>(text: Str, columns: [Str; n]) -> Reader<n> {
   var scanner = Scanner.new(text, find_separator(text, columns))
   header = scanner.read_header() catch flaw { fail flaw.mistake() }
-  indexes = arrays.map(columns, column => find_column(header, scanner.parser.line, column))
+  var indexes: [Size; n] = [0; n]
+  for at, column in columns {
+    indexes[at] = find_column(header, scanner.parser.line, column)
+  }
+
   scanner.may_have_quotes = text.has('"')
   Reader { text, scanner, columns, indexes, header_size: header.size }
 }
@@ -151,22 +154,25 @@ fn Reader.cell(self, index: Size) -> Str { unicode.trim(@scanner.parser.row[inde
 // Returns the row's cells, trimmed, in the order in which their columns were asked for.
 pub fn Reader.cells(self) -> [Str; n] {
   if @flaw is some(flaw) { fail flaw.mistake() }
-  cells = arrays.map(@indexes, index => @cell(index))
-  if cells.find_where(cell => cell.is_empty()) is some(at) {
-    fail @mistake("the \"{@columns[at]}\" cell is empty")
+  var cells: [Str; n] = [""; n]
+  for at, index in @indexes {
+    cells[at] = @cell(index)
+    if cells[at].is_empty() { fail @mistake("the \"{@columns[at]}\" cell is empty") }
   }
 
   cells
 }
 
+// A file that's joined to another keeps its byte-order mark.
+fn names_column(cell: Str, column: Str) -> Bool {
+  unicode.trim(cell.trim_prefix("\u{feff}")).equals_no_case_ascii(column)
+}
+
 // Says whether the row is the header of another file, which was joined to this one. It may have
-// our columns in another order, and may still have that file's byte-order mark.
+// our columns in another order.
 pub fn Reader.is_at_header(self) -> Bool {
   match @flaw {
-    none => {
-      names = arrays.map(@indexes, index => unicode.trim(@cell(index).trim_prefix("\u{feff}")))
-      @columns.all(column => names.any(name => name.equals_no_case_ascii(column)))
-    }
+    none => @columns.all(column => @indexes.any(index => names_column(@cell(index), column)))
     // A header isn't a valid row if it has more or fewer cells, or a quote after its mark. So this
     // reads the line again, as the start of a file.
     some(:invalid(_)) => {
