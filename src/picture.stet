@@ -140,10 +140,10 @@ fn Page.key_entries(self, categories: [Text]) -> List<Html> {
 }
 
 // `wheels` has the wheels' shapes, and `lettered` their headings and names.
-fn Page.to_svg(self, title: Str, wheels: [Html], lettered: [Html], key: [Html]) -> Text {
+fn Page.to_svg(self, title: Str, wheels: [Html], lettered: [Html], key: [Html]) -> Html {
   (x, y) = (number(@top_left.x), number(@top_left.y))
   (width, height) = (number(@width), number(@height))
-  svg: Html = """
+  """
     <svg xmlns="http://www.w3.org/2000/svg" width="{width}" height="{height}" viewBox="{x} {y} {width} {height}">
     <title>{as_shown(title)}</title>
     <rect x="{x}" y="{y}" width="{width}" height="{height}" fill="#fff"/>
@@ -156,7 +156,6 @@ fn Page.to_svg(self, title: Str, wheels: [Html], lettered: [Html], key: [Html]) 
     </svg>
 
     """
-  svg.xml()
 }
 
 // The periods' names are only shown if there are two to compare.
@@ -186,5 +185,6 @@ pub fn draw(
     "{page.heading(wheel, period, period_names[period.index])}{names}"
   })
 
-  page.to_svg(title, wheels, lettered, page.key_entries(supplied.categories))
+  svg = page.to_svg(title, wheels, lettered, page.key_entries(supplied.categories))
+  svg.xml()  // This copies the picture, so it's done here, once the parts have been freed.
 }
